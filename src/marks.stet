@@ -1,0 +1,72 @@
+// Finds the marked values in a text, such as {{model:EX-200}}, and the parameters that stand for
+// them in a fragment, such as {{model}} or {{model#2}}.
+
+// A mark is `text[start..end]`, braces included. A parameter's label may end in a number, as in
+// "model#2", and a value's is just its name.
+pub data Mark { start: Size, end: Size, label: Text, kind: Kind } where start < end
+
+pub type Kind = value | parameter
+
+// A value that has no closing braces on its line. `at` is where it opens.
+pub data Unclosed { at: Size }
+
+const letters = ascii_set_where(c => c.is_letter())
+const digits = ascii_set("0123456789")
+pub const name_bytes = ascii_set_where(c => c.is_letter() or c.is_digit() or c is '_' | '-')
+
+// Returns the marks in order. Braces that begin neither kind of mark are ordinary wording.
+pub fn find_all(text: Str) -> List<Mark> {
+  var found = List<Mark>(), at = 0
+  while text.bytes[at..].find('{') is some(distance) {
+    at += distance
+    if mark_at(text, at) is some(mark) {
+      at = mark.end
+      found.push(mark)
+    } else {
+      at += 1
+    }
+  }
+
+  found
+}
+
+fn mark_at(text: Str, start: Size) -> Mark? {
+  rest = try text.bytes[start..].strip_prefix("\{\{")
+  if not letters.has(try rest.first()) { return none }
+  label_start = start + 2
+  var label_end = text.skip(label_start, name_bytes)
+  if text.get(label_end) == ':' {
+    end = value_end(text, label_end + 1) else fail Unclosed { at: start }
+    return Mark { start, end, label: text[label_start..label_end], kind: :value }
+  }
+
+  if text.get(label_end) == '#' { label_end = text.skip(label_end + 1, digits) }
+  if not text.bytes[label_end..].starts_with("}}") { return none }
+  Mark { start, end: label_end + 2, label: text[label_start..label_end], kind: :parameter }
+}
+
+// A value can't hold opening braces. If it could, a value that was left open would swallow the
+// wording up to the end of the next one, and differences in that wording would be merged.
+fn value_end(text: [u8], from: Size) -> Size? {
+  for at in from..text.size {
+    if text[at..].starts_with("}}") { return at + 2 }
+    if text[at] == '\n' or text[at..].starts_with("\{\{") { return none }
+  }
+
+  none
+}
+
+pub fn parameter(label: Str) -> Text { "\{\{{label}}}" }
+
+// Returns the text with each mark replaced by what `replacement` gives for it and its index.
+pub fn replace<E>(text: Str, found: [Mark], replacement: fn(Size, Mark) -> Text fails E) -> Text {
+  var replaced = "", done = 0
+  for index, mark in found {
+    replaced.add(text[done..mark.start])
+    replaced.add(replacement(index, mark))
+    done = mark.end
+  }
+
+  replaced.add(text[done..])
+  replaced
+}
