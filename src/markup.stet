@@ -1,0 +1,167 @@
+// Splits a manual into blocks. A list item or a box is one block with all that's nested in it, and
+// fragments are made of whole blocks, so they can't begin or end inside one.
+
+pub table Kind | title: Str {
+  paragraph    | "paragraph"
+  heading      | "heading"
+  item         | "list item"
+  box          | "box"
+  listing      | "listing"
+}
+
+// A line is `text[start..end]`, without its line ending.
+pub data Line { start: Size, end: Size } where start <= end
+
+// A block is `text[start..end]`, without its last line ending. Lines are numbered from 1.
+pub data Block { kind: Kind, start: Size, end: Size, first_line: Int, last_line: Int }
+
+pub table Problem  | message: Str {
+  unclosed_box     | "this box is never closed by a line of :::"
+  unopened_box     | "this line closes a box, but none is open"
+  unclosed_listing | "this listing is never closed"
+}
+
+pub data Invalid { line: Int, problem: Problem }
+
+// A line is `enclosed` if it follows the opening line of a box or a listing, up to the closing one.
+type Role = blank | enclosed | begins(Kind)
+
+data Row { line: Line, indent: Size, role: Role }
+
+// A group of rows, `rows[first..=last]`.
+data Group { kind: Kind, first: Size, last: Size }
+
+// The boxes and the listing that are open, each with the number of the line that opened it.
+data Enclosures { boxes: List<Int> = [], listing: (Text, Int)? = none }
+
+const byte_order_mark = "\u{feff}"
+const tab_width = 4
+const digits = ascii_set("0123456789")
+
+// Lines end with LF or CR LF. A byte-order mark isn't part of the first one.
+pub fn lines(text: Str) -> List<Line> {
+  var found = List<Line>()
+  var start = if text.starts_with(byte_order_mark) { byte_order_mark.size } else { 0 }
+  while start < text.size {
+    rest = text.bytes[start..]
+    size = rest.find_or_end('\n')
+    has_return = size < rest.size and rest[..size].ends_with("\r")
+    found.push(Line { start, end: start + size - if has_return { 1 } else { 0 } })
+    start += size + 1
+  }
+
+  found
+}
+
+pub fn parse(text: Str) -> List<Block> {
+  rows = classify(text)
+  group_rows(rows).map(group => Block {
+    kind: group.kind,
+    start: rows[group.first].line.start,
+    end: rows[group.last].line.end,
+    first_line: group.first + 1,
+    last_line: group.last + 1,
+  })
+}
+
+fn group_rows(rows: [Row]) -> List<Group> {
+  var groups = List<Group>()
+  for at, row in rows {
+    if row.role is :blank { continue }
+    if row.role is :begins(kind)
+        and not (groups.last() is some(open) and continues(open, rows, at)) {
+      groups.push(Group { kind, first: at, last: at })
+    } else {
+      groups[groups.size - 1].last = at
+    }
+  }
+
+  groups
+}
+
+// Says whether the row at `at`, which isn't enclosed, belongs to the group before it.
+fn continues(group: Group, rows: [Row], at: Size) -> Bool {
+  is_wrapped_text = rows[at].role == :begins(:paragraph) and at == group.last + 1
+  match group.kind {
+    :paragraph => is_wrapped_text
+    :item => is_wrapped_text or rows[at].indent > rows[group.first].indent
+    :heading | :box | :listing => false
+  }
+}
+
+fn classify(text: Str) -> List<Row> {
+  var rows = List<Row>(), open = Enclosures {}
+  for index, line in lines(text) {
+    content = text[line.start..line.end]
+    role = open.read(content.trim(), index + 1)
+    rows.push(Row { line, indent: indent_of(content), role })
+  }
+
+  if open.listing is some((_, line)) { fail Invalid { line, problem: :unclosed_listing } }
+  if open.boxes.last() is some(line) { fail Invalid { line, problem: :unclosed_box } }
+  rows
+}
+
+// Returns the role of the next line, which has been trimmed, and notes what it opens or closes.
+fn Enclosures.read(edit self, content: Str, line: Int) -> Role {
+  if @listing is some((fence, _)) {
+    if content.starts_with(fence) and content.bytes.all(c => c == fence[0]) { @listing = none }
+    return :enclosed
+  }
+
+  is_enclosed = not @boxes.is_empty()
+  if is_box_end(content) {
+    if @boxes.pop() is none { fail Invalid { line, problem: :unopened_box } }
+    return :enclosed
+  }
+
+  // A box or a listing may open right after an item's marker.
+  item_text = after_item_marker(content)
+  opener = item_text else content
+  var kind = if is_heading(content) { Kind.heading } else { Kind.paragraph }
+  if opener.starts_with(":::") and not is_box_end(opener) {
+    @boxes.push(line)
+    kind = :box
+  } else if fence_of(opener) is some(fence) {
+    @listing = (fence, line)
+    kind = :listing
+  }
+
+  if is_enclosed { return :enclosed }
+  if content.is_empty() { return :blank }
+  :begins(if item_text is none { kind } else { :item })
+}
+
+fn is_box_end(content: Str) -> Bool { content.size >= 3 and content.bytes.all(c => c == ':') }
+
+fn is_heading(content: Str) -> Bool {
+  level = content.skip(0, "#")
+  level > 0 and content.get(level) is some(' ' | '\t')
+}
+
+// Returns the backticks or tildes that open a listing.
+fn fence_of(content: Str) -> Str? {
+  size = max(content.skip(0, "`"), content.skip(0, "~"))
+  if size < 3 or content[size..].has(content[0]) { return none }
+  content[..size]
+}
+
+// Returns what follows a marker such as "-", "*", "+", "12." or "12)".
+fn after_item_marker(content: Str) -> Str? {
+  digit_count = content.skip(0, digits)
+  sign = try content.get(digit_count)
+  is_marker = if digit_count > 0 { sign is '.' | ')' } else { sign is '-' | '*' | '+' }
+  if not is_marker { return none }
+  rest = content[digit_count + 1..]
+  if rest.is_empty() or rest[0] is ' ' | '\t' { rest.trim_start() } else { none }
+}
+
+fn indent_of(content: Str) -> Size {
+  var columns = 0
+  for c in content.bytes {
+    if c is not ' ' | '\t' { break }
+    columns += if c == ' ' { 1 } else { tab_width - columns % tab_width }
+  }
+
+  columns
+}

@@ -1,0 +1,57 @@
+fn outline(text: Str) -> Text {
+  parse(text).map(block => "{block.kind.name} {block.first_line}-{block.last_line}").join(", ")
+}
+
+test outline {
+  ""                                         => ""
+  " \n\t\n"                                  => ""
+  "# Title\nOne\ntwo\n\n\nThree"             => "heading 1-1, paragraph 2-3, paragraph 6-6"
+  "Steps:\n1. a\n2) b\n-"                    => "paragraph 1-1, item 2-2, item 3-3, item 4-4"
+  "-5 V\n1.5 mm\n*bold*\n#7"                 => "paragraph 1-4"
+  "- a\nwrapped\n\n  more\n  - b\n\nAfter"   => "item 1-5, paragraph 7-7"
+  "  - a\n  - b\n\n\tmore"                   => "item 1-1, item 2-4"
+  "- a\n  ::: warning\nx\n\ny\n:::\n- b"     => "item 1-6, item 7-7"
+  "- ::: warning\n\nx\n  :::\n- b"           => "item 1-4, item 5-5"
+  "a\n::: warning\n\n- b\n\n:::\nc"          => "paragraph 1-1, box 2-6, paragraph 7-7"
+  "::: warning\n::: note\n:::\n\nx\n:::"     => "box 1-6"
+  "::: warning\n```\n:::\n```\n:::"          => "box 1-5"
+  "````\n```\n\n~~~~\n````\n```x``` is code" => "listing 1-5, paragraph 6-6"
+  "\u{feff}- a\r\n\r\n::: warning\r\n:::\r"  => "item 1-1, box 3-4"
+}
+
+test "a block leaves out the byte-order mark and its last line ending" {
+  text = "\u{feff}é\r\nb \r\n\r\n  c\r"
+  expect parse(text).map(block => text[block.start..block.end]) == ["é\r\nb ", "  c\r"]
+}
+
+test "boxes and listings have to be balanced" {
+  expect parse("a\n::: warning\nb") fails Invalid { line: 2, problem: :unclosed_box }
+  expect parse("a\n\n:::\nb") fails Invalid { line: 3, problem: :unopened_box }
+  expect parse("~~~\n```") fails Invalid { line: 1, problem: :unclosed_listing }
+}
+
+table Part | text: Str {
+  prose    | "Some text."
+  steps    | "- one\n- two"
+  heading  | "# Inside"
+  box      | "::: note\n\nNested.\n\n:::"
+  listing  | "```\n:::\n\n```"
+}
+
+type Container = item(List<Part>) | box(List<Part>)
+
+fn written(container: Container) -> Text {
+  match container {
+    :item(parts) => "1. Step" + parts.map(p => "\n\n{p.text}".replace("\n", "\n   ")).join("")
+    :box(parts) => "::: warning" + parts.map(p => "\n\n{p.text}").join("") + "\n:::"
+  }
+}
+
+test "an item or a box is one block, whatever it holds" (
+  containers: List<Container>,
+  is_spaced: Bool,
+) {
+  pieces = containers.map(container => written(container))
+  text = pieces.join(if is_spaced { "\n\n" } else { "\n" })
+  expect parse(text).map(block => "{text[block.start..block.end]}") == pieces
+}
