@@ -1,0 +1,48 @@
+fn expanded(manual: Str) -> Text {
+  expand(manual, Map.of_pairs([
+    ("plain", "One.\n\nTwo.\n"),
+    ("bolts", `{{nm}} then {{nm#2}} on {{model}} at {{volts:24}}, and {{nm}} again.` + "\n"),
+    ("open", `{{nm:4`),
+    ("nested", "a\n@fragment plain\n"),
+  ]))
+}
+
+test expanded {
+  "a\r\n@fragment plain\r\nb"                     => "a\r\nOne.\n\nTwo.\r\nb"
+  "\u{feff}@fragment plain "                      => "\u{feff}One.\n\nTwo."
+  "See @fragment plain\n@fragments"               => "See @fragment plain\n@fragments"
+  `@fragment bolts {{nm:4}} {{model:A}} {{nm:6}}` =>
+    `{{nm:4}} then {{nm:6}} on {{model:A}} at {{volts:24}}, and {{nm:4}} again.`
+}
+
+fn refusal(reference_text: Str) -> Problem? {
+  _ = expanded("a\n@fragment {reference_text}") catch e {
+    expect e.line == 2
+    return e.problem
+  }
+
+  none
+}
+
+test refusal {
+  ""                           => :bad_reference
+  "../plain"                   => :bad_reference
+  "plain words"                => :bad_reference
+  `bolts and {{nm:4}}`         => :bad_reference
+  `bolts {{nm}}`               => :bad_reference
+  `bolts {{nm:4`               => :bad_reference
+  "gone"                       => :unknown_fragment("gone")
+  "open"                       => :bad_fragment("open")
+  "nested"                     => :nested_reference("nested")
+  `bolts {{nm:4}} {{model:A}}` => :missing_value("bolts", "nm#2")
+  `plain {{nm:4}}`             => :unused_value("plain", "nm")
+}
+
+test "a fragment's file gives back its passage, however that ends" (start: Text) {
+  body = start + each("", "\r", "\n", "\r\n")
+  expect body_of(file_of(body)) == body
+}
+
+expect reference("bolts", [`{{nm:4}}`, `{{nm:6}}`]) == `@fragment bolts {{nm:4}} {{nm:6}}`
+expect find_reference("a\n\n@fragment x") == 3
+expect find_reference(" @fragment x") is none
