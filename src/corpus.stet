@@ -1,0 +1,104 @@
+// Lays the blocks of all the manuals end to end, and numbers what has to be compared. A block's
+// position is its index in that list.
+import ./fragments
+import ./marks
+import ./markup
+
+pub data Document { name: Text, text: Text }
+
+// What a block says apart from its values: its text, with {{model}} for {{model:EX-200}}. Two
+// blocks match only if they have the same wording. `positions` lists the blocks that have this one.
+pub data Wording { text: Text, positions: List<Size> }
+
+// A marked value, with its braces. Equal texts have equal ids.
+pub data Value { name: Text, text: Str, id: Size }
+
+// The line ending and blank lines between two blocks. Equal texts have equal ids.
+pub data Gap { size: Size, id: Size }
+
+// `gap` comes before the block, and the first block of a manual has none. `wording_size` is the
+// number of bytes outside the marked values.
+pub data Entry {
+  manual: Size,
+  block: markup.Block,
+  gap: Gap?,
+  wording: Size,
+  wording_size: Int,
+  values: List<Value>,
+}
+
+pub data Corpus { manuals: [Document], entries: List<Entry>, wordings: List<Wording> }
+
+// A manual that can't be read.
+pub data Invalid { manual: Text, line: Int, message: Text }
+
+pub Invalid is Shown {
+  fn text(self) -> Text { "{@manual}:{@line}: {@message}" }
+}
+
+pub fn read(manuals: [Document]) -> Corpus {
+  var entries = List<Entry>(), wordings = List<Wording>()
+  var wording_ids = Map<Text, Size>(), value_ids = Map<Text, Size>(), gap_ids = Map<Text, Size>()
+  for index, manual in manuals {
+    var previous_end: Size? = none
+    for block in blocks_of(manual) {
+      text = manual.text[block.start..block.end]
+      found = values_in(manual, block)
+      wording_text = marks.replace(text, found, (_, mark) => marks.parameter(mark.label))
+      wording = id_of(edit wording_ids, wording_text)
+      if wording == wordings.size { wordings.push(Wording { text: wording_text, positions: [] }) }
+      wordings[wording].positions.push(entries.size)
+
+      var values = List<Value>()
+      for mark in found {
+        value = text[mark.start..mark.end]
+        values.push(Value { name: mark.label, text: value, id: id_of(edit value_ids, value) })
+      }
+
+      gap = previous_end.map(end => Gap {
+        size: block.start - end,
+        id: id_of(edit gap_ids, manual.text[end..block.start]),
+      })
+
+      wording_size = text.size - values.sum(value => value.text.size)
+      entries.push(Entry { manual: index, block, gap, wording, wording_size, values })
+      previous_end = block.end
+    }
+  }
+
+  Corpus { manuals, entries, wordings }
+}
+
+fn id_of(edit ids: Map<Text, Size>, text: Str) -> Size {
+  next = ids.size
+  ids.get_or_insert(text, next)
+}
+
+// A reference that was already there couldn't be told from a new one, so it's refused.
+fn blocks_of(manual: Document) -> List<markup.Block> {
+  if fragments.find_reference(manual.text) is some(line) {
+    message = "this line already refers to a fragment, so expand the manual first"
+    fail Invalid { manual: manual.name, line, message }
+  }
+
+  markup.parse(manual.text) catch e {
+    fail Invalid { manual: manual.name, line: e.line, message: e.problem.message }
+  }
+}
+
+// A parameter is refused too, since a fragment that held it would fill it in.
+fn values_in(manual: Document, block: markup.Block) -> List<marks.Mark> {
+  found = marks.find_all(manual.text[block.start..block.end]) catch e {
+    fail invalid_at(manual, block.start + e.at, "a marked value isn't closed by }}")
+  }
+
+  if found.first_where(mark => mark.kind is :parameter) is some(mark) {
+    fail invalid_at(manual, block.start + mark.start, "{marks.parameter(mark.label)} has no value")
+  }
+
+  found
+}
+
+fn invalid_at(manual: Document, offset: Size, message: Str) -> Invalid {
+  Invalid { manual: manual.name, line: manual.text[..offset].count("\n") + 1, message }
+}
