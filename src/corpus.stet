@@ -10,24 +10,30 @@ pub data Document { name: Text, text: Text }
 // blocks match only if they have the same wording. `positions` lists the blocks that have this one.
 pub data Wording { text: Text, positions: List<Size> }
 
-// A marked value, with its braces. Equal texts have equal ids.
-pub data Value { name: Text, text: Str, id: Size }
+// A marked value. Its text includes its name and braces.
+pub data Value { name: Text, text: Text }
 
 // The line ending and blank lines between two blocks. Equal texts have equal ids.
 pub data Gap { size: Size, id: Size }
 
 // `gap` comes before the block, and the first block of a manual has none. `wording_size` is the
-// number of bytes outside the marked values.
+// number of bytes outside the marked values. `wording` and `values` are indexes into the corpus.
 pub data Entry {
   manual: Size,
   block: markup.Block,
   gap: Gap?,
   wording: Size,
   wording_size: Int,
-  values: List<Value>,
+  values: List<Size>,
 }
 
-pub data Corpus { manuals: [Document], entries: List<Entry>, wordings: List<Wording> }
+// Each wording and each value is listed once, however many blocks have it.
+pub data Corpus {
+  manuals: [Document],
+  entries: List<Entry>,
+  wordings: List<Wording>,
+  values: List<Value>,
+}
 
 // A manual that can't be read.
 pub data Invalid { manual: Text, line: Int, message: Text }
@@ -37,7 +43,7 @@ pub Invalid is Shown {
 }
 
 pub fn read(manuals: [Document]) -> Corpus {
-  var entries = List<Entry>(), wordings = List<Wording>()
+  var entries = List<Entry>(), wordings = List<Wording>(), values = List<Value>()
   var wording_ids = Map<Text, Size>(), value_ids = Map<Text, Size>(), gap_ids = Map<Text, Size>()
   for index, manual in manuals {
     var previous_end: Size? = none
@@ -49,10 +55,12 @@ pub fn read(manuals: [Document]) -> Corpus {
       if wording == wordings.size { wordings.push(Wording { text: wording_text, positions: [] }) }
       wordings[wording].positions.push(entries.size)
 
-      var values = List<Value>()
+      var ids = List<Size>()
       for mark in found {
         value = text[mark.start..mark.end]
-        values.push(Value { name: mark.label, text: value, id: id_of(edit value_ids, value) })
+        id = id_of(edit value_ids, value)
+        if id == values.size { values.push(Value { name: mark.label, text: value }) }
+        ids.push(id)
       }
 
       gap = previous_end.map(end => Gap {
@@ -60,13 +68,13 @@ pub fn read(manuals: [Document]) -> Corpus {
         id: id_of(edit gap_ids, manual.text[end..block.start]),
       })
 
-      wording_size = text.size - values.sum(value => value.text.size)
-      entries.push(Entry { manual: index, block, gap, wording, wording_size, values })
+      wording_size = text.size - found.sum(mark => mark.end - mark.start)
+      entries.push(Entry { manual: index, block, gap, wording, wording_size, values: ids })
       previous_end = block.end
     }
   }
 
-  Corpus { manuals, entries, wordings }
+  Corpus { manuals, entries, wordings, values }
 }
 
 fn id_of(edit ids: Map<Text, Size>, text: Str) -> Size {
@@ -101,4 +109,17 @@ fn values_in(manual: Document, block: markup.Block) -> List<marks.Mark> {
 
 fn invalid_at(manual: Document, offset: Size, message: Str) -> Invalid {
   Invalid { manual: manual.name, line: manual.text[..offset].count("\n") + 1, message }
+}
+
+// A run of `length` blocks, with a copy at each of the positions in `starts`, which are in order.
+pub data Passage { starts: List<Size>, length: Size }
+
+// Returns where a run of blocks starts and ends in its manual's text.
+pub fn Corpus.span(self, start: Size, length: Size) -> (Size, Size) {
+  (@entries[start].block.start, @entries[start + length - 1].block.end)
+}
+
+pub fn Corpus.text_of(self, start: Size, length: Size) -> Str {
+  (from, to) = @span(start, length)
+  @manuals[@entries[start].manual].text[from..to]
 }

@@ -23,7 +23,7 @@ test "blocks, gaps and values are numbered across the manuals" {
   expect entries.map(entry => entry.manual) == [0, 0, 0, 2, 2]
   expect entries.map(entry => entry.wording) == [0, 1, 2, 3, 1]
   expect entries.map(entry => entry.gap?.id) == [none, 0, 1, none, 0]
-  expect entries[3].values.map(value => value.id) == [1, 0]
+  expect entries[3].values == [1, 0]
   expect entries[3].wording_size == 5
 }
 
