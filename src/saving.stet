@@ -1,0 +1,59 @@
+// Counts the bytes that sharing a passage would save: those of its copies, less those of the
+// fragment and the references.
+//
+// The count leaves out the few bytes that depend on how things get numbered or on what comes last:
+// the "#2" in a label, the fifth digit of a fragment's name, and the CR that may end its file.
+import ./corpus { Corpus }
+import ./fragments
+import ./parameters
+import ./rewrite
+
+const reference_size = fragments.keyword.size + rewrite.name_digits
+const braces_size = 4
+
+// The saving of the passage that was last measured. A search lengthens a passage by a block at a
+// time, and this spares it counting the earlier blocks again.
+pub type Meter {
+  starts: List<Size> = [],
+  length: Size = 0,
+  saving: Int = 0,
+  passed: Set<parameters.Column> = Set(),
+}
+
+pub fn Meter.new() -> Meter { Meter {} }
+
+pub fn Meter.measure(edit self, source: Corpus, starts: [Size], length: Size) -> Int {
+  if @starts != starts or @length > length {
+    self = Meter { starts, saving: -starts.size * reference_size - "\n".size }
+  }
+
+  while @length < length { @add_block(source) }
+
+  @saving
+}
+
+fn Meter.add_block(edit self, source: Corpus) {
+  copies = @starts.size
+  entry = source.entries[@starts[0] + @length]
+  @saving += (copies - 1) * entry.wording_size
+  if @length > 0 and entry.gap is some(gap) { @saving += (copies - 1) * gap.size }
+  for place, id in entry.values {
+    value = source.values[id]
+    column = @starts.map(start => source.entries[start + @length].values[place])
+    if parameters.is_constant(column) {
+      @saving += (copies - 1) * value.text.size
+      continue
+    }
+
+    @saving -= value.name.size + braces_size
+    if @passed.has(column) {
+      @saving += column.sum(each_id => source.values[each_id].text.size)
+    } else {
+      // The value moves to each reference, with a space before it.
+      @saving -= copies
+      @passed.add(column)
+    }
+  }
+
+  @length += 1
+}
