@@ -1,0 +1,123 @@
+import ./samples { Block, manuals }
+
+// Shows each chosen passage as its length and the positions of its copies.
+fn chosen(texts: [Str], min_saving: Int = 1) -> List<Text> {
+  documents = manuals(texts)
+  choose(corpus.read(documents), min_saving).map(passage => "{passage.length} at {passage.starts}")
+}
+
+const a = "- Isolate the drive before you open the cabinet.\n"
+const b = "- Measure the gap between the brake and its drum.\n"
+const c = "- Record the result in the log book of the lift.\n"
+
+test "the passage that saves the most goes first, and takes its blocks from the others" {
+  expect chosen([a + b + c, a + b + c, a + b]) == ["2 at [0, 3, 6]", "1 at [2, 5]"]
+  expect chosen([a + b + c, a + b + c, b]) == ["3 at [0, 3]"]
+}
+
+test "a passage doesn't overlap itself, or run from one manual into the next" {
+  expect chosen([a + b + a + b + a]) == ["2 at [0, 2]"]
+  expect chosen([a, b, a, b]) == ["1 at [1, 3]", "1 at [0, 2]"]
+}
+
+test "the blank lines inside a passage have to match" {
+  expect chosen([a + b, a + "\n" + b]) == ["1 at [1, 3]", "1 at [0, 2]"]
+}
+
+test "a passage has to save enough" {
+  expect chosen(["# Brakes", "# Brakes"]).is_empty()
+  expect chosen([a, a], 19) == ["1 at [0, 1]"]
+  expect chosen([a, a], 20).is_empty()
+}
+
+// The model tries every run of blocks in every round, and writes each one out to see what it saves.
+data Placed { manual: Int, block: Block, is_free: Bool = true }
+
+fn is_copy(placed: [Placed], first: Int, other: Int, length: Int) -> Bool {
+  if other + length > placed.size { return false }
+  for offset in 0..length {
+    (one, two) = (placed[first + offset], placed[other + offset])
+    if not two.is_free or two.manual != placed[other].manual { return false }
+    if one.block.kind != two.block.kind { return false }
+    if offset > 0 and one.block.is_tight != two.block.is_tight { return false }
+  }
+
+  true
+}
+
+fn model_saving(placed: [Placed], passage: Passage) -> Int {
+  copies = passage.starts.map(at => placed[at..at + passage.length].map(each_one => each_one.block))
+  var fragment = "", passed = Set<Text>()
+  var references: List<Text> = List.filled(copies.size, "@fragment 0000")
+  for offset, block in copies[0] {
+    if offset > 0 { fragment.add(block.gap()) }
+    values = copies.map(blocks => blocks[offset].value.name)
+    if values.all(value => value == values[0]) {
+      fragment.add(block.text())
+      continue
+    }
+
+    fragment.add(block.kind.pattern.replace(":@", ""))
+    for name in ["model", "part", "drawing"] {
+      if not block.kind.pattern.contains(name) or passed.has("{name}{values}") { continue }
+      passed.add("{name}{values}")
+      for at, value in values { references[at] += " \{\{{name}:{value}}}" }
+    }
+  }
+
+  before = copies.sum(blocks => samples.written(blocks).size)
+  before - "{fragment}\n".size - references.sum(reference => reference.size)
+}
+
+fn model_best(placed: [Placed], min_saving: Int) -> Passage? {
+  var best: Passage? = none, to_beat = min_saving - 1
+  for first in 0..placed.size {
+    for length in reverse 1..placed.size {
+      if not is_copy(placed, first, first, length) { continue }
+      var starts = List<Size>(), free_from = 0
+      for other in 0..placed.size {
+        if other >= free_from and is_copy(placed, first, other, length) {
+          starts.push(other)
+          free_from = other + length
+        }
+      }
+
+      passage = Passage { starts, length }
+      if starts.size >= 2 and starts[0] == first and model_saving(placed, passage) > to_beat {
+        to_beat = model_saving(placed, passage)
+        best = passage
+      }
+    }
+  }
+
+  best
+}
+
+fn model(made: [List<Block>], min_saving: Int) -> List<Passage> {
+  var placed = List<Placed>(), passages = List<Passage>()
+  for manual, blocks in made { placed.append(blocks.map(block => Placed { manual, block })) }
+  while model_best(placed, min_saving) is some(passage) {
+    for start in passage.starts {
+      for at in start..start + passage.length { placed[at].is_free = false }
+    }
+
+    passages.push(passage)
+  }
+
+  passages
+}
+
+fn expect_same_as_model(seed: u64, min_saving: Int) {
+  made = samples.copied_manuals(seed)
+  documents = samples.documents_of(made)
+  expect choose(corpus.read(documents), min_saving) == model(made, min_saving)
+}
+
+test "the choice is the same as trying every run in every round" (seed: u64, extra: u8) {
+  expect_same_as_model(seed, 1 + Int(extra))
+}
+
+test "it's the same when any saving will do" {
+  set_time_limit(120s)
+  for seed in 0..2000 { expect_same_as_model(u64(seed), 1) }
+}
