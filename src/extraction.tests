@@ -1,0 +1,60 @@
+import ./marks
+import ./samples { manuals }
+
+fn expect_round_trip(documents: [Document], source: Corpus) {
+  extraction = extract(source, 1)
+  expect expand(extraction.library) == documents
+  for fragment in extraction.shared {
+    // With the values left out, every copy reads exactly as the fragment does.
+    for start in fragment.passage.starts {
+      passage = source.text_of(start, fragment.passage.length)
+      expect without_values(fragments.file_of(passage)) == without_values(fragment.file)
+    }
+  }
+}
+
+fn without_values(text: Str) -> Text {
+  marks.replace(text, marks.find_all(text), (_, mark) => "<{mark.label.cut('#').0}>")
+}
+
+test "copied manuals come back exactly" (seed: u64) {
+  documents = samples.documents_of(samples.copied_manuals(seed))
+  expect_round_trip(documents, corpus.read(documents))
+}
+
+// An @ stands for a value, which differs from one manual to the next.
+table Piece   | text: Str {
+  sentence    | "Isolate the drive before you open the cabinet, and lock the switch."
+  value       | `{{nm:@}}`
+  other_value | `{{nm:@@} é{}}`
+  same_value  | `{{nm:}}`
+  open_brace  | `{`
+  close_brace | `}`
+  number      | "#2"
+  newline     | "\n"
+  blank_line  | "\n\n"
+  carriage    | "\r"
+  space       | " "
+  item        | "\n- "
+  box         | "\n::: warning\n\n:::\n"
+  order_mark  | "\u{feff}"
+  keyword     | "@fragment"
+}
+
+test "odd manuals come back exactly, unless they're refused" (pieces: List<Piece>, cut: u8) {
+  texts = [pieces[..], pieces[..], pieces.last_items(cut)].map(some_pieces => {
+    some_pieces.map(piece => piece.text).join("")
+  })
+
+  documents = manuals([texts[0], texts[1].replace(":@", ":x"), texts[2].replace("@}", "y}")])
+  source = corpus.read(documents) catch _ { return }
+  expect_round_trip(documents, source)
+}
+
+test "the check notices a changed byte, a missing fragment and a missing manual" {
+  library = Library { manuals: manuals(["@fragment 1\n"]), files: Map.of_pairs([("1", "a\n")]) }
+  expect expands_to(library, manuals(["a\n"]))
+  expect not expands_to(library, manuals(["a"]))
+  expect not expands_to(library, manuals(["a\n", "b\n"]))
+  expect not expands_to(Library { ..library, files: Map() }, manuals(["a\n"]))
+}
