@@ -57,3 +57,10 @@ fn Meter.add_block(edit self, source: Corpus) {
 
   @length += 1
 }
+
+// Says whether any passage saves more with this block and gap added, whatever the values are. The
+// worst case is two copies, with a new parameter for each value.
+pub fn always_gains(source: Corpus, entry: corpus.Entry, gap: corpus.Gap) -> Bool {
+  entry.wording_size + gap.size
+    > entry.values.sum(id => source.values[id].name.size + braces_size + 2)
+}

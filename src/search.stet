@@ -8,65 +8,129 @@ data Candidate { passage: Passage, saving: Int }
 // All the places where one run of free blocks occurs. Unlike a passage's copies, they may overlap.
 data Repeat { starts: List<Size>, length: Size }
 
-type Search { is_taken: List<Bool>, min_saving: Int }
+// Of two passages that save the same, the one that starts first wins, and then the longer one.
+type Rank = (Int, Int, Int)
+
+fn Candidate.rank(self) -> Rank { (@saving, -@passage.starts[0], @passage.length) }
+
+// `best` has the best passage that begins with each wording, and `queue` their ranks, along with
+// some that are out of date. `reach` has, for each position, the length of the longest run that
+// was measured from there.
+type Search {
+  min_saving: Int,
+  is_taken: List<Bool>,
+  reach: List<Size>,
+  best: List<Candidate?>,
+  queue: Heap<(Rank, Size)> = Heap(),
+}
+
+fn comes_first(one: (Rank, Size), other: (Rank, Size)) -> Bool { one > other }
 
 // Returns the passages in the order they were chosen. Each saves at least `min_saving` bytes.
 pub fn choose(source: Corpus, min_saving: Int) -> List<Passage> {
-  var search = Search { is_taken: List.filled(source.entries.size, false), min_saving }
-  var chosen = List<Passage>()
-  loop {
-    var best: Candidate? = none
-    for wording in 0..source.wordings.size {
-      candidate = search.best_from(source, wording) else continue
-      if best is not some(other) or is_better(candidate, other) { best = candidate }
-    }
+  var search = Search {
+    min_saving,
+    is_taken: List.filled(source.entries.size, false),
+    reach: List.filled(source.entries.size, 0),
+    best: List.filled(source.wordings.size, none),
+  }
 
-    passage = best?.passage else return chosen
+  for wording in 0..source.wordings.size { search.update(source, wording) }
+
+  var chosen = List<Passage>()
+  while search.queue.pop(comes_first) is some((rank, wording)) {
+    candidate = search.best[wording] else continue
+    if candidate.rank() != rank { continue }
+    passage = candidate.passage
+    affected = search.affected_by(source, passage)
     for start in passage.starts {
       for at in start..start + passage.length { search.is_taken[at] = true }
     }
 
+    for stale in affected { search.update(source, stale) }
     chosen.push(passage)
   }
+
+  chosen
 }
 
-// Of two passages that save the same, the one that starts first wins, and then the longer one.
-fn is_better(one: Candidate, other: Candidate) -> Bool { rank(one) > rank(other) }
+// Returns the wordings whose best passage may change when this one is taken. A saving can rise as
+// well as fall, as when the one copy that made a value into a parameter goes.
+fn Search.affected_by(self, source: Corpus, passage: Passage) -> Set<Size> {
+  var affected = Set<Size>()
+  for start in passage.starts {
+    // The block after the copy counts too, since runs from there can no longer start earlier.
+    end = start + passage.length
+    for at in start..end { affected.add(source.entries[at].wording) }
+    if @step_to(source, end) is some((_, wording)) { affected.add(wording) }
 
-fn rank(candidate: Candidate) -> (Int, Int, Int) {
-  (candidate.saving, -candidate.passage.starts[0], candidate.passage.length)
+    var at = start
+    while source.entries[at].gap is not none and not @is_taken[at - 1] {
+      at -= 1
+      if at + @reach[at] > start { affected.add(source.entries[at].wording) }
+    }
+  }
+
+  affected
 }
 
-// Returns the best passage that begins with this wording. Every length is measured, since a block
+// Finds the best passage that begins with this wording. Every length is measured, since a block
 // with many parameters can cost more than it saves.
-fn Search.best_from(self, source: Corpus, wording: Size) -> Candidate? {
+fn Search.update(edit self, source: Corpus, wording: Size) {
   starts = source.wordings[wording].positions.filter(at => not @is_taken[at])
+  for start in starts { @reach[start] = 0 }
+
   var pending: List<Repeat> = [Repeat { starts, length: 1 }]
   var best: Candidate? = none, meter = Meter()
   while pending.pop() is some(repeat) {
     passage = Passage { starts: without_overlaps(repeat), length: repeat.length }
-    if passage.starts.size < 2 { continue }
-    saving = meter.measure(source, passage.starts, passage.length)
-    candidate = Candidate { passage, saving }
-    if saving >= @min_saving and (best is not some(other) or is_better(candidate, other)) {
+    if passage.starts.size < 2 or @is_better_from_earlier(source, repeat) { continue }
+    for start in repeat.starts { @reach[start] = repeat.length }
+
+    saved = meter.measure(source, passage.starts, passage.length)
+    candidate = Candidate { passage, saving: saved }
+    if saved >= @min_saving and (best is not some(other) or candidate.rank() > other.rank()) {
       best = candidate
     }
 
     pending.append(@lengthen(source, repeat))
   }
 
-  best
+  if best is some(found) { @queue.push((found.rank(), wording), comes_first) }
+  @best[wording] = best
+}
+
+// Says whether this run, and every longer one, would save more by starting a block earlier.
+// Skipping those keeps two long manuals that are alike from being compared from each of their
+// blocks. It only holds for copies in different manuals, which can't come to overlap.
+fn Search.is_better_from_earlier(self, source: Corpus, repeat: Repeat) -> Bool {
+  first = source.entries[repeat.starts[0]]
+  gap = first.gap else return false
+  before = source.entries[repeat.starts[0] - 1]
+  for index, start in repeat.starts {
+    entry = source.entries[start]
+    if entry.gap != gap or @is_taken[start - 1] { return false }
+    if source.entries[start - 1].wording != before.wording { return false }
+    if index > 0 and source.entries[repeat.starts[index - 1]].manual == entry.manual {
+      return false
+    }
+  }
+
+  saving.always_gains(source, before, gap)
+}
+
+// Returns the gap and the wording by which a run would go on to `next`, if it can.
+fn Search.step_to(self, source: Corpus, next: Size) -> (Size, Size)? {
+  if next == source.entries.size or @is_taken[next] { return none }
+  ((try source.entries[next].gap).id, source.entries[next].wording)
 }
 
 // Returns the repeats that are one block longer, one for each way in which this one goes on.
 fn Search.lengthen(self, source: Corpus, repeat: Repeat) -> List<Repeat> {
   var longer = Map<(Size, Size), Repeat>()
   for start in repeat.starts {
-    next = start + repeat.length
-    if next == source.entries.size or @is_taken[next] { continue }
-    gap = source.entries[next].gap else continue
-    key = (gap.id, source.entries[next].wording)
-    longer.get_or_insert(key, Repeat { starts: [], length: repeat.length + 1 }).starts.push(start)
+    step = @step_to(source, start + repeat.length) else continue
+    longer.get_or_insert(step, Repeat { starts: [], length: repeat.length + 1 }).starts.push(start)
   }
 
   longer.values()

@@ -1,0 +1,93 @@
+#!/usr/bin/env python3
+"""Runs the built program on large sets of manuals, and checks what it writes without its help."""
+import collections
+import itertools
+import os
+import pathlib
+import random
+import re
+import subprocess
+import time
+
+rng = random.Random(1)
+WORDS = ["".join(rng.choices("aeioubcdfglmnprst", k=rng.randint(2, 9))) for _ in range(4000)]
+WEIGHTS = list(itertools.accumulate(1 / rank for rank in range(1, len(WORDS) + 1)))
+VALUE = re.compile(r"\{\{(\w+):.*?\}\}")
+
+
+def sentence():
+    words = rng.choices(WORDS, cum_weights=WEIGHTS, k=rng.randint(5, 40))
+    if rng.random() < 0.3:
+        words.insert(1, rng.choice(["{{model:@}}", "{{load:@ kg}}", "{{volts:24}}"]))
+    return " ".join(words) + "."
+
+
+def block():
+    return rng.choice([
+        sentence(),
+        sentence(),
+        f"- {sentence()}",
+        f"1. {sentence()}\n\n   {sentence()}",
+        f"::: warning\n{sentence()}\n\n- {sentence()}\n:::",
+    ])
+
+
+def section():
+    return [f"## {rng.choice(WORDS)}", "### Procedure"] + [block() for _ in range(rng.randint(3, 15))]
+
+
+def copied_manuals(count, sections):
+    """Each manual is a copy of an earlier one, with some sections replaced and some words changed."""
+    manuals = [[section() for _ in range(sections)]]
+    while len(manuals) < count:
+        manuals.append([
+            section() if rng.random() < 0.05 else [
+                text.replace(".", f" {rng.choice(WORDS)}.") if text[0] != "1" and rng.random() < 0.02 else text
+                for text in blocks
+            ]
+            for blocks in rng.choice(manuals)
+        ])
+    return ["\n\n".join(sum(manual, [])).replace("@", f"EX-{at}") + "\n" for at, manual in enumerate(manuals)]
+
+
+def expanded(manual, fragments):
+    def fill(reference):
+        text, seen = fragments[reference[1]], collections.Counter()
+        for value in VALUE.finditer(reference[2]):
+            seen[value[1]] += 1
+            label = value[1] + (f"#{seen[value[1]]}" if seen[value[1]] > 1 else "")
+            text = text.replace("{{" + label + "}}", value[0])
+        return text
+
+    return re.sub(r"(?m)^@fragment (\d+)(.*)$", fill, manual)
+
+
+def check(name, manuals, largest_share):
+    top = pathlib.Path(name)
+    (top / "in").mkdir(parents=True)
+    for at, text in enumerate(manuals):
+        (top / "in" / f"{at}.md").write_text(text)
+
+    started = time.time()
+    for arguments in (["extract", "in", "library"], ["expand", "library", "back"]):
+        subprocess.run([os.environ["PROGRAM"], *arguments], cwd=top, check=True, timeout=300)
+    print(f"{name}: {sum(map(len, manuals)):,} bytes in {time.time() - started:.1f} s", flush=True)
+
+    fragments = {path.stem: path.read_text()[:-1] for path in top.glob("library/fragments/*")}
+    size = sum(map(len, fragments.values()))
+    for at, text in enumerate(manuals):
+        rewritten = (top / "library" / "manuals" / f"{at}.md").read_text()
+        size += len(rewritten)
+        assert expanded(rewritten, fragments) == text
+        assert (top / "back" / f"{at}.md").read_text() == text
+        assert not re.search(r"(?m)^@fragment.*\n\n ", rewritten), "an item was cut"
+    for text in fragments.values():
+        assert not text.startswith(" "), "an item was cut"
+        assert re.fullmatch("(<>)*", "".join("<" if label else ">" for label in re.findall(r"(?m)^:::(.*)", text)))
+    assert size <= largest_share * sum(map(len, manuals)), size
+
+
+check("copied", copied_manuals(60, 250), 0.3)
+whole = "\n\n".join(block() for _ in range(20_000))
+check("identical", [whole.replace("@", f"EX-{at}") for at in range(5)], 0.21)
+check("one-step", ["- Check that the landing door on this floor locks.\n" * 3000], 0.03)
