@@ -47,7 +47,7 @@ pub fn read_library(path: Path) -> (Library, List<Text>) {
   (Library { manuals: contents.documents, files }, contents.skipped)
 }
 
-pub fn save_library(path: Path, library: Library) {
+pub fn save_library(path: Path, library: Library, reports: [Document]) {
   var files = library.manuals.map(manual => {
     Document { name: "{manuals_folder}/{manual.name}", text: manual.text }
   })
@@ -56,6 +56,7 @@ pub fn save_library(path: Path, library: Library) {
     files.push(Document { name: "{fragments_folder}/{name}{fragment_extension}", text })
   }
 
+  files.extend(reports)
   save_documents(path, files)
 }
 

@@ -6,6 +6,8 @@ import system
 import ./corpus
 import ./extraction
 import ./folders
+import ./near
+import ./reports
 
 // Replaces the passages that manuals repeat with references to shared fragments.
 type Command =
@@ -13,13 +15,17 @@ type Command =
   | expand(library: cli.File, out: cli.File)  // turn what extract wrote back into whole manuals
 
 data Options {
-  min_saving: Bytes = 1,  // make a fragment only if it saves this much
+  min_saving: Bytes = 1,          // make a fragment only if it saves this much
+  similarity: near.Percent = 75,  // list blocks that share this much of their words
 }
 
 type Bytes = Int where it >= 1
 
 Command is cli.Cli
-Options is cli.Cli { min_saving as "--min-saving BYTES" }
+
+Options is cli.Cli {
+  min_saving as "--min-saving BYTES", similarity as "--similarity PERCENT"
+}
 
 // A problem with the folders that the user named.
 type Unusable { message: Text }
@@ -32,9 +38,13 @@ fn extract(manuals: Path, out: Path, options: Options) {
   require_manuals(contents.documents, contents.skipped)
   source = corpus.read(contents.documents)
   extracted = extraction.extract(source, options.min_saving)
-  folders.save_library(out, extracted.library) catch e {
+  groups = near.find_groups(source.wordings, options.similarity)
+  for_editor = [reports.fragment_uses(source, extracted), reports.near_matches(source, groups)]
+  folders.save_library(out, extracted.library, for_editor) catch e {
     fail WriteFailed { folder: out.text(), reason: "{e}" }
   }
+
+  Console.print(reports.summary(source, extracted, groups))
 }
 
 fn expand(library_folder: Path, out: Path) {

@@ -53,6 +53,34 @@ test "extract writes fragments and references, and expand undoes it" with scenar
   })
 }
 
+test "extract reports its fragments and the near matches" with scenarios {
+  with_tool(() => {
+    expect run_command("extract in out").stdout == """
+      Manuals:       2
+      Fragments:     1, with 2 references
+      Size:          345 bytes before, 288 after
+      Near matches:  1 group
+
+      """
+    expect read_file("out/fragments.txt") == """
+      Fragment 0001: 2 blocks, saves 57 bytes
+        ex-200.md:3-7  @fragment 0001 \{\{model:EX-200}}
+        heavy/EX 900.TXT:3-7  @fragment 0001 \{\{model:EX-900}}
+
+      """
+    expect read_file("out/near-matches.txt") == """
+      Near match 1
+        Wording 1 (list item): ex-200.md:8
+          2. Record the result in the log book of the lift.
+        Wording 2, against 1 (list item): heavy/EX 900.TXT:8
+          2. Record the [-result-]\{+gap+} in the log book of the lift.
+
+      """
+    expect run_command("extract in strict --similarity 95").exit_code == 0
+    expect read_file("strict/near-matches.txt") == ""
+  })
+}
+
 test "manuals that share too little come through unchanged" with scenarios {
   with_tool(() => {
     write_file("in/brake.png", "picture")

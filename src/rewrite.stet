@@ -4,14 +4,8 @@ import ./fragments
 import ./marks
 import ./parameters
 
-// `references` has a line for each copy of the passage, and `labels` names the parameters.
-pub data Fragment {
-  name: Text,
-  passage: Passage,
-  file: Text,
-  labels: List<Text>,
-  references: List<Text>,
-}
+// `references` has a line for each copy of the passage.
+pub data Fragment { name: Text, passage: Passage, file: Text, references: List<Text> }
 
 pub const name_digits = 4
 
@@ -41,7 +35,7 @@ fn make_fragment(source: Corpus, passage: Passage, name: Str) -> Fragment {
     fragments.reference(name, binding.parameters.map(column => source.values[column[at]].text[..]))
   })
 
-  Fragment { name, passage, file: fragments.file_of(body), labels, references }
+  Fragment { name, passage, file: fragments.file_of(body), references }
 }
 
 // Returns every manual, with each copy of a fragment's passage replaced by its reference.

@@ -9,7 +9,6 @@ test "only the values that differ become parameters" {
   fragment = make_fragments(corpus.read(documents), [Passage { starts: [0, 2], length: 2 }])[0]
   expect fragment.file
     == `{{model}}: {{nm}}, then {{nm#2}}.` + "\n\n" + `Run {{model}} at {{volts:24}}.` + "\n"
-  expect fragment.labels == ["model", "nm", "nm#2"]
   expect fragment.references == [
     `@fragment 0001 {{model:A}} {{nm:4}} {{nm:6}}`,
     `@fragment 0001 {{model:B}} {{nm:5}} {{nm:5}}`,

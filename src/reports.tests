@@ -1,0 +1,29 @@
+import ./samples { manuals }
+
+test changes {
+  "Open the main switch.", "Close the main switch." => "[-Open-]\{+Close+} the main switch."
+  "a\nb", "a\r\nb"                                  => `a[-\n-]{+\r\n+}b`
+  "a b", "a\tb"                                     => `a[- -]{+\t+}b`
+}
+
+test "each variant is shown against the wording that it's near" {
+  documents =
+    manuals(["- a b c x\n\n  d", "- a b y x\n\n  d", "- a b c d\n\n  d\n- a b c d\n\n  d"])
+  source = corpus.read(documents)
+  expect near_matches(source, near.find_groups(source.wordings, 75)).text == """
+    Near match 1
+      Wording 1 (list item): c.md:1-3, c.md:4-6
+        - a b c d
+
+          d
+      Wording 2, against 1 (list item): a.md:1-3
+        - a b c [-d-]\{+x+}
+
+          d
+      Wording 3, against 2 (list item): b.md:1-3
+        - a b [-c-]\{+y+} x
+
+          d
+
+    """
+}
