@@ -15,12 +15,18 @@ pub data Group { first: Size, variants: List<Variant> }
 // counts as another word, so no number occurs twice.
 type Words = List<Size>
 
+// What's needed to rule out most pairs without reading their words. Each word sets one bit.
+data Sketch { wording: Size, size: Size, bits: [u64; 2] }
+
 // Every wording that's near another is in exactly one group.
 pub fn find_groups(wordings: [Wording], similarity: Percent) -> List<Group> {
   words = number_words(wordings)
-  var by_rare_word = Map<Size, List<Size>>()
+  sketches = List.filled_by(words.size, wording => sketch_of(wording, words[wording]))
+  var by_rare_word = Map<Size, List<Sketch>>()
   for wording, own in words {
-    for word in rare_words(own, similarity) { by_rare_word.get_or_insert(word, []).push(wording) }
+    for word in rare_words(own, similarity) {
+      by_rare_word.get_or_insert(word, []).push(sketches[wording])
+    }
   }
 
   var is_grouped = List.filled(wordings.size, false), groups = List<Group>()
@@ -33,8 +39,10 @@ pub fn find_groups(wordings: [Wording], similarity: Percent) -> List<Group> {
     while waiting.pop_front() is some(near) {
       for word in rare_words(words[near], similarity) {
         edit others = by_rare_word.get(word) else panic("every rare word is indexed")
-        others.retain(wording => not is_grouped[wording])
-        for wording in others {
+        others.retain(other => not is_grouped[other.wording])
+        for other in others {
+          if not may_be_near(sketches[near], other, similarity) { continue }
+          wording = other.wording
           if replace(edit compared_with[wording], near) == near { continue }
           if not is_near(words[near], words[wording], similarity) { continue }
           is_grouped[wording] = true
@@ -60,6 +68,20 @@ fn words_needed(size: Size, similarity: Percent) -> Int { (size * similarity).ce
 // wordings share is among these for both, so only wordings that have one in common are compared.
 fn rare_words(words: [Size], similarity: Percent) -> [Size] {
   words.first_items(words.size - words_needed(words.size, similarity) + 1)
+}
+
+fn sketch_of(wording: Size, words: [Size]) -> Sketch {
+  var bits: [u64; 2] = [0, 0]
+  for word in words { bits[word % 2] |= u64(1) << (word / 2 % 64) }
+
+  Sketch { wording, size: words.size, bits }
+}
+
+// Each bit that differs stands for at least one word that only one of the two has.
+fn may_be_near(one: Sketch, other: Sketch, similarity: Percent) -> Bool {
+  differing =
+    (one.bits[0] ^ other.bits[0]).count_ones() + (one.bits[1] ^ other.bits[1]).count_ones()
+  differing <= one.size + other.size - 2 * words_needed(max(one.size, other.size), similarity)
 }
 
 fn is_near(one: [Size], other: [Size], similarity: Percent) -> Bool {

@@ -60,3 +60,12 @@ test "the groups are those from comparing every pair" (
     }
   }
 }
+
+test "long wordings, whose words share bits of a sketch, are compared exactly" {
+  size = each(100, 400)
+  original = List.filled_by(size, at => "w{at}").join(" ")
+  for changed in [size / 4, size / 4 + 1] {
+    edited = List.filled_by(size, at => if at < changed { "x{at}" } else { "w{at}" }).join(" ")
+    expect are_near(original, edited) == (changed == size / 4)
+  }
+}

@@ -91,3 +91,4 @@ check("copied", copied_manuals(60, 250), 0.3)
 whole = "\n\n".join(block() for _ in range(20_000))
 check("identical", [whole.replace("@", f"EX-{at}") for at in range(5)], 0.21)
 check("one-step", ["- Check that the landing door on this floor locks.\n" * 3000], 0.03)
+check("unrelated", ["\n\n".join(block() for _ in range(3000)) for _ in range(20)], 1)
