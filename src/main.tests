@@ -70,10 +70,12 @@ test "extract reports its fragments and the near matches" with scenarios {
       """
     expect read_file("out/near-matches.txt") == """
       Near match 1
-        Wording 1 (list item): ex-200.md:8
-          2. Record the result in the log book of the lift.
-        Wording 2, against 1 (list item): heavy/EX 900.TXT:8
-          2. Record the [-result-]\{+gap+} in the log book of the lift.
+        Wording 1 (list item, 1 copy)
+          | 2. Record the result in the log book of the lift.
+          at ex-200.md:8
+        Wording 2, against 1 (list item, 1 copy)
+          | 2. Record the [-result-]\{+gap+} in the log book of the lift.
+          at heavy/EX 900.TXT:8
 
       """
     expect run_command("extract in strict --similarity 95").exit_code == 0

@@ -4,6 +4,8 @@ import ./corpus { Corpus, Document }
 import ./extraction { Extraction }
 import ./near
 
+const places_per_line = 4
+
 pub fn summary(source: Corpus, extracted: Extraction, groups: [near.Group]) -> Text {
   before = source.manuals.sum(manual => manual.text.size)
   after = extracted.library.manuals.sum(manual => manual.text.size)
@@ -61,10 +63,13 @@ pub fn near_matches(source: Corpus, groups: [near.Group]) -> Document {
 
 fn wording_section(source: Corpus, title: Str, wording: corpus.Wording, shown: Str) -> Text {
   kind = source.entries[wording.positions[0]].block.kind
-  places = wording.positions.map(position => place(source, position, 1)).join(", ")
-  var text = "  {title} ({kind.title}): {places}\n"
+  var text = "  {title} ({kind.title}, {wording.positions.size.with_noun("copy", "copies")})\n"
   for line in shown.lines() {
-    text.add(if line.is_empty() { "\n" } else { "    {line}\n" })
+    text.add(if line.is_empty() { "    |\n" } else { "    | {line}\n" })
+  }
+
+  for positions in wording.positions.chunks(places_per_line) {
+    text.add("    at {positions.map(position => place(source, position, 1)).join(", ")}\n")
   }
 
   text
