@@ -33,6 +33,11 @@ type Unusable { message: Text }
 type WriteFailed { folder: Text, reason: Text }
 
 fn extract(manuals: Path, out: Path, options: Options) {
+  // What's saved has passed the check that it expands to the manuals that were read.
+  claim before folders.save_library(_, library, _) {
+    last folders.read_manuals returned found and extraction.expands_to(library, found.documents)
+  }
+
   require_apart(manuals, out)
   contents = folders.read_manuals(manuals)
   require_manuals(contents.documents, contents.skipped)

@@ -64,9 +64,39 @@ pub fn parse(text: Str) -> List<Block> {
   })
 }
 
+// Says whether a cut just before this row, with `group` above it, would split a box or an item.
+spec fn splits(group: Group, rows: [Row], at: Int) -> Bool {
+  is_in_item = rows[at].indent > rows[group.first].indent
+    or (at == group.last + 1 and rows[at].role == :begins(:paragraph))
+  rows[at].role is :enclosed or (group.kind is :item and is_in_item)
+}
+
+// Says whether the groups divide up `rows[..end]` in order, leaving out only blank rows, and are
+// cut only where they may be.
+spec fn divides(groups: [Group], rows: [Row], end: Int) -> Bool {
+  (every g in groups {
+    g.first <= g.last < end and rows[g.first].role == :begins(g.kind)
+  })
+    and (every i in 0..groups.size {
+      every at in (if i == 0 { 0 } else { groups[i - 1].last + 1 })..groups[i].first {
+        rows[at].role is :blank
+      }
+    })
+    and (every at in (if groups.size == 0 { 0 } else { groups[groups.size - 1].last + 1 })..end {
+      rows[at].role is :blank
+    })
+    and (every i in 1..groups.size {
+      groups[i - 1].last < groups[i].first and not splits(groups[i - 1], rows, groups[i].first)
+    })
+}
+
 fn group_rows(rows: [Row]) -> List<Group> {
+  claim divides(result, rows, rows.size)
+
   var groups = List<Group>()
   for at, row in rows {
+    invariant divides(groups, rows, at)
+
     if row.role is :blank { continue }
     if row.role is :begins(kind)
         and not (groups.last() is some(open) and continues(open, rows, at)) {

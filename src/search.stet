@@ -138,6 +138,9 @@ fn Search.lengthen(self, source: Corpus, repeat: Repeat) -> List<Repeat> {
 
 // Where a run overlaps itself, taking its copies from the left keeps as many as possible.
 fn without_overlaps(repeat: Repeat) -> List<Size> {
+  claim every i in 1..result.size { result[i - 1] + repeat.length <= result[i] }
+  claim every start in result { repeat.starts.has(start) }
+
   var kept = List<Size>()
   for start in repeat.starts {
     if kept.last() is not some(last) or last + repeat.length <= start { kept.push(start) }
