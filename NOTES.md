@@ -14,3 +14,25 @@
 4. No text goes into two fragments, and each fragment saves the most text of those still possible.
 5. A block that's worded almost like another is always listed for the editor.
 6. My files are never changed, and the output appears whole or not at all.
+
+## Other rules
+- A saving is the bytes of the copies, less those of the fragment and the references. The choice
+  doesn't count a label's `#2`, a name's fifth digit or a fragment's final CR, but the reports do.
+- Of two passages that save the same, the one that starts first wins, and then the longer one.
+  Manuals are in order of their names.
+- A fragment replaces every copy that's still free, in the same manual too. Where copies overlap,
+  they're taken from the top down.
+- A fragment may hold some of a list's items, and may begin or end with a heading. It never holds a
+  reference, and text that's repeated inside two different items or boxes isn't shared.
+- The blank lines inside a passage have to match, as do the names of its marked values.
+- Two places share a parameter if they have the same value as each other in every copy.
+- Near matches are between single blocks, whether or not those went into fragments. They're grouped
+  by chains of likeness, and their line numbers are those of the original manuals.
+- A marked value ends at the first `}}` on its line, and can't hold `{{`. One that's left open, or
+  `{{name}}` in a manual, is an error, even in a listing. Other braces are ordinary text.
+- A box or a listing that's never closed is an error, and so is a `:::` that closes nothing.
+- A line such as `a) …` isn't a list item, so indent lettered steps under a numbered one.
+- Hidden files and folders are ignored. Other files that aren't manuals are skipped with a warning,
+  and aren't copied. A manual that's a link is an error.
+- `expand` refuses a reference with a missing or an unused value. A fragment may be renamed with
+  letters, digits, `_` and `-`. Its file's last line ending isn't part of the passage.
