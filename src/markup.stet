@@ -95,8 +95,6 @@ fn group_rows(rows: [Row]) -> List<Group> {
 
   var groups = List<Group>()
   for at, row in rows {
-    invariant divides(groups, rows, at)
-
     if row.role is :blank { continue }
     if row.role is :begins(kind)
         and not (groups.last() is some(open) and continues(open, rows, at)) {

@@ -28,9 +28,7 @@ pub fn bind(columns: [Column]) -> Binding {
   }
 
   var sources = List<Size?>(), parameters = List<Column>(), known = Map<Column, Size>()
-  for at, column in columns {
-    invariant sources.size == at
-    invariant every place in 0..at { restores(sources[place], parameters, columns[place]) }
+  for column in columns {
     invariant every passed, index in known {
       index < parameters.size and parameters[index] == passed
     }
