@@ -31,6 +31,7 @@
 - A marked value ends at the first `}}` on its line, and can't hold `{{`. One that's left open, or
   `{{name}}` in a manual, is an error, even in a listing. Other braces are ordinary text.
 - A box or a listing that's never closed is an error, and so is a `:::` that closes nothing.
+- In an indent, a tab goes to the next multiple of four columns, and a page break takes none.
 - A line such as `a) …` isn't a list item, so indent lettered steps under a numbered one.
 - Hidden files and folders are ignored. Other files that aren't manuals are skipped with a warning,
   and aren't copied. A manual that's a link is an error.

@@ -1,4 +1,5 @@
 import ./marks
+import ./outlines
 import ./samples { manuals }
 
 fn expect_round_trip(documents: [Document], source: Corpus) {
@@ -57,4 +58,35 @@ test "the check notices a changed byte, a missing fragment and a missing manual"
   expect not expands_to(library, manuals(["a"]))
   expect not expands_to(library, manuals(["a\n", "b\n"]))
   expect not expands_to(Library { ..library, files: Map() }, manuals(["a\n"]))
+}
+
+// Returns where the text that each reference stands for starts and ends in the whole manual.
+fn replaced_spans(rewritten: Str, files: Map<Text, Text>) -> List<(Size, Size)> {
+  var spans = List<(Size, Size)>(), at = 0
+  while rewritten.bytes[at..].find_bytes("@fragment") is some(distance) {
+    start = at + distance
+    at = start + rewritten[start..].lines()[0].size
+    before = fragments.expand(rewritten[..start], files)
+    spans.push((before.size, fragments.expand(rewritten[..at], files).size))
+  }
+
+  spans
+}
+
+test "no fragment begins or ends inside an item or a box" {
+  var references = 0
+  for seed in 0..300 {
+    drawn = outlines.draw(u64(seed))
+    documents = manuals(drawn.map(outline => outline.text[..]))
+    library = extract(corpus.read(documents), 1).library
+    for at, outline in drawn {
+      for (start, end) in replaced_spans(library.manuals[at].text, library.files) {
+        expect outline.blocks.any(block => block.0 == start)
+        expect outline.blocks.any(block => block.1 == end)
+        references += 1
+      }
+    }
+  }
+
+  expect references > 1000
 }

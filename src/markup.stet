@@ -184,11 +184,16 @@ fn after_item_marker(content: Str) -> Str? {
   if rest.is_empty() or rest[0] is ' ' | '\t' { rest.trim_start() } else { none }
 }
 
+// Counts past all that `trim` removes, so that a page break doesn't hide the indent after it.
 fn indent_of(content: Str) -> Size {
   var columns = 0
   for c in content.bytes {
-    if c is not ' ' | '\t' { break }
-    columns += if c == ' ' { 1 } else { tab_width - columns % tab_width }
+    match c {
+      ' ' => columns += 1
+      '\t' => columns += tab_width - columns % tab_width
+      '\r' | '\u{c}' => {}
+      else => break
+    }
   }
 
   columns

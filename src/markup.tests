@@ -1,3 +1,5 @@
+import ./outlines
+
 fn outline(text: Str) -> Text {
   parse(text).map(block => "{block.kind.name} {block.first_line}-{block.last_line}").join(", ")
 }
@@ -10,6 +12,9 @@ test outline {
   "-5 V\n1.5 mm\n*bold*\n#7"                 => "paragraph 1-4"
   "- a\nwrapped\n\n  more\n  - b\n\nAfter"   => "item 1-5, paragraph 7-7"
   "  - a\n  - b\n\n\tmore"                   => "item 1-1, item 2-4"
+  "   - a\n\n\tmore\n\n    - b"              => "item 1-5"
+  "    - a\n\n  \tAfter"                     => "item 1-1, paragraph 3-3"
+  "- a\n\n\u{c}  more\n\u{c}- b"             => "item 1-3, item 4-4"
   "- a\n  ::: warning\nx\n\ny\n:::\n- b"     => "item 1-6, item 7-7"
   "- ::: warning\n\nx\n  :::\n- b"           => "item 1-4, item 5-5"
   "a\n::: warning\n\n- b\n\n:::\nc"          => "paragraph 1-1, box 2-6, paragraph 7-7"
@@ -54,4 +59,10 @@ test "an item or a box is one block, whatever it holds" (
   pieces = containers.map(container => written(container))
   text = pieces.join(if is_spaced { "\n\n" } else { "\n" })
   expect parse(text).map(block => "{text[block.start..block.end]}") == pieces
+}
+
+test "blocks are found whatever their markers, indents and line endings" (seed: u64) {
+  for drawn in outlines.draw(seed) {
+    expect parse(drawn.text).map(block => (block.start, block.end)) == drawn.blocks
+  }
 }
