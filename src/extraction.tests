@@ -1,5 +1,6 @@
-import ./marks
+import random
 import ./outlines
+import ./plain_marks
 import ./samples { manuals }
 
 fn expect_round_trip(documents: [Document], source: Corpus) {
@@ -14,8 +15,17 @@ fn expect_round_trip(documents: [Document], source: Corpus) {
   }
 }
 
+// Shows a value, and a parameter that stands for one, by just its name.
 fn without_values(text: Str) -> Text {
-  marks.replace(text, marks.find_all(text), (_, mark) => "<{mark.label.cut('#').0}>")
+  wording = plain_marks.wording(text) else panic("a value was left open")
+  parts = wording.split_text("<?").list()
+  parts[0]
+    + parts[1..]
+      .map(part => {
+        (label, rest) = part.cut('>')
+        "<{label.cut('#').0}>{rest else ""}"
+      })
+      .join("")
 }
 
 test "copied manuals come back exactly" (seed: u64) {
@@ -29,6 +39,8 @@ table Piece   | text: Str {
   value       | `{{nm:@}}`
   other_value | `{{nm:@@} é{}}`
   same_value  | `{{nm:}}`
+  open_value  | `{{nm:`
+  parameter   | `{{nm}`
   open_brace  | `{`
   close_brace | `}`
   number      | "#2"
@@ -42,14 +54,46 @@ table Piece   | text: Str {
   keyword     | "@fragment"
 }
 
-test "odd manuals come back exactly, unless they're refused" (pieces: List<Piece>, cut: u8) {
-  texts = [pieces[..], pieces[..], pieces.last_items(cut)].map(some_pieces => {
+// The pieces make no box or listing that's left open, so these are the only reasons to refuse one.
+fn has_mistake(text: Str) -> Bool {
+  wording = plain_marks.wording(text) else return true
+  wording.contains("<?") or text.lines().any(line => line.starts_with("@fragment "))
+}
+
+// Returns whether the manuals were accepted.
+fn expect_round_trip_or_mistake(pieces: [Piece], cut: Size) -> Bool {
+  texts = [pieces, pieces, pieces.last_items(cut)].map(some_pieces => {
     some_pieces.map(piece => piece.text).join("")
   })
 
   documents = manuals([texts[0], texts[1].replace(":@", ":x"), texts[2].replace("@}", "y}")])
-  source = corpus.read(documents) catch _ { return }
+  mistaken = documents.first_where(manual => has_mistake(manual.text))
+  source = corpus.read(documents) catch e {
+    expect mistaken?.name == e.manual
+    return false
+  }
+
+  expect mistaken is none
   expect_round_trip(documents, source)
+  true
+}
+
+test "odd manuals come back exactly, and are refused only for a mistake" (
+  pieces: List<Piece>,
+  cut: u8,
+) {
+  _ = expect_round_trip_or_mistake(pieces, cut)
+}
+
+test "so do odd manuals that are long enough to share a passage" {
+  var rng = random.new(1), accepted = 0
+  for _ in 0..2000 {
+    var pieces = List.filled_by(rng.below(12), _ => Piece.all[rng.below(Piece.all.size)])
+    pieces.insert(rng.below(pieces.size + 1), :sentence)
+    if expect_round_trip_or_mistake(pieces, rng.below(12)) { accepted += 1 }
+  }
+
+  expect 1000 < accepted < 1900
 }
 
 test "the check notices a changed byte, a missing fragment and a missing manual" {
