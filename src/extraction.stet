@@ -1,29 +1,38 @@
 // Puts the steps together: from manuals to a library of fragments and references, and back.
 import ./corpus { Corpus, Document }
 import ./fragments
+import ./layout { Library }
 import ./rewrite { Fragment }
 import ./search
-
-// Manuals that have references, and the text of each fragment's file by the fragment's name.
-pub data Library { manuals: List<Document>, files: Map<Text, Text> }
 
 pub data Extraction { library: Library, shared: List<Fragment> }
 
 pub fn extract(source: Corpus, min_saving: Int) -> Extraction {
-  claim expands_to(result.library, source.manuals)
-
   shared = rewrite.make_fragments(source, search.choose(source, min_saving))
   library = Library {
     manuals: rewrite.with_references(source, shared),
     files: Map.of(shared, fragment => (fragment.name, fragment.file)),
   }
 
-  if not expands_to(library, source.manuals) { panic("the references don't expand to the manuals") }
   Extraction { library, shared }
 }
 
-pub fn expands_to(library: Library, originals: [Document]) -> Bool {
-  expanded = expand(library) catch _ { return false }
+// Returns all the files to save, once they've been seen to expand to the original manuals.
+pub fn checked_files(
+  take library: Library,
+  reports: [Document],
+  originals: [Document],
+) -> List<Document> {
+  claim expands_to(result, originals)
+
+  var files = layout.files_of(library)
+  files.extend(reports)
+  if not expands_to(files, originals) { panic("the references don't expand to the manuals") }
+  files
+}
+
+pub fn expands_to(files: [Document], originals: [Document]) -> Bool {
+  expanded = expand(layout.library_in(files)) catch _ { return false }
   expanded == originals
 }
 

@@ -5,7 +5,7 @@ import ./samples { manuals }
 
 fn expect_round_trip(documents: [Document], source: Corpus) {
   extraction = extract(source, 1)
-  expect expand(extraction.library) == documents
+  expect expand(layout.library_in(checked_files(extraction.library, [], documents))) == documents
   for fragment in extraction.shared {
     // With the values left out, every copy reads exactly as the fragment does.
     for start in fragment.passage.starts {
@@ -96,12 +96,27 @@ test "so do odd manuals that are long enough to share a passage" {
   expect 1000 < accepted < 1900
 }
 
+fn files_named(manual: Str, fragment: Str) -> List<Document> {
+  [Document { name: manual, text: "@fragment 1\n" }, Document { name: fragment, text: "a\n" }]
+}
+
 test "the check notices a changed byte, a missing fragment and a missing manual" {
-  library = Library { manuals: manuals(["@fragment 1\n"]), files: Map.of_pairs([("1", "a\n")]) }
-  expect expands_to(library, manuals(["a\n"]))
-  expect not expands_to(library, manuals(["a"]))
-  expect not expands_to(library, manuals(["a\n", "b\n"]))
-  expect not expands_to(Library { ..library, files: Map() }, manuals(["a\n"]))
+  files = files_named("manuals/a.md", "fragments/1.md")
+  expect expands_to(files, manuals(["a\n"]))
+  expect not expands_to(files, manuals(["a"]))
+  expect not expands_to(files, manuals(["a\n", "b\n"]))
+  expect not expands_to(files[..1], manuals(["a\n"]))
+}
+
+test "the check notices a file that expand wouldn't read, or would give another name" {
+  (manual, fragment) = each(
+    ("a.md", "fragments/1.md"),
+    ("manuals/A.md", "fragments/1.md"),
+    ("manuals/a.md", "fragments/1.txt"),
+    ("manuals/a.md", "fragment/1.md"),
+  )
+
+  expect not expands_to(files_named(manual, fragment), manuals(["a\n"]))
 }
 
 // Returns where the text that each reference stands for starts and ends in the whole manual.

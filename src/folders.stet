@@ -3,11 +3,7 @@ import file_trees
 import io
 import system
 import ./corpus { Document }
-import ./extraction { Library }
-
-const manuals_folder = "manuals"
-const fragments_folder = "fragments"
-const fragment_extension = ".md"
+import ./layout { Library, fragments_folder, is_hidden, manuals_folder }
 
 // `skipped` names the files that aren't manuals.
 pub data Contents { documents: List<Document>, skipped: List<Text> }
@@ -19,7 +15,7 @@ fn read_documents(folder: io.Folder) -> Contents {
   var documents = List<Document>(), skipped = List<Text>()
   for entry in folder.walk(enter: below => not is_hidden(below)) {
     if is_hidden(entry.name) or entry.stat.kind is :folder { continue }
-    if [".md", ".txt"].any(extension => entry.name.lower_ascii().ends_with(extension)) {
+    if layout.is_document(entry.name) {
       documents.push(Document { name: entry.name, text: folder.read_text(entry.name) })
     } else {
       skipped.push(entry.name)
@@ -29,35 +25,25 @@ fn read_documents(folder: io.Folder) -> Contents {
   Contents { documents, skipped }
 }
 
-fn is_hidden(name: Str) -> Bool { name.split('/').any(part => part.starts_with(".")) }
-
 // Returns the library, and the names of the files among its manuals that were skipped.
 pub fn read_library(path: Path) -> (Library, List<Text>) {
   folder = io.Folder.open_to_read(path)
-  contents = read_documents(folder.subfolder(manuals_folder))
-  var files = Map<Text, Text>()
+  Contents { documents, skipped } = read_below(folder, manuals_folder)
+  var files = documents
 
   // Version control drops an empty folder, so a library with no fragments may lack theirs.
   if folder.exists(fragments_folder) {
-    for file in read_documents(folder.subfolder(fragments_folder)).documents {
-      if file.name.strip_suffix(fragment_extension) is some(name) { files[name] = file.text }
-    }
+    files.append(read_below(folder, fragments_folder).documents)
   }
 
-  (Library { manuals: contents.documents, files }, contents.skipped)
+  (layout.library_in(files), skipped)
 }
 
-pub fn save_library(path: Path, library: Library, reports: [Document]) {
-  var files = library.manuals.map(manual => {
-    Document { name: "{manuals_folder}/{manual.name}", text: manual.text }
-  })
-
-  for name, text in library.files {
-    files.push(Document { name: "{fragments_folder}/{name}{fragment_extension}", text })
-  }
-
-  files.extend(reports)
-  save_documents(path, files)
+// Reads a subfolder, and names its documents by their paths from `folder`.
+fn read_below(folder: io.Folder, subfolder: Str) -> Contents {
+  var contents = read_documents(folder.subfolder(subfolder))
+  for edit document in contents.documents { document.name = "{subfolder}/{document.name}" }
+  contents
 }
 
 // Creates the folder whole or not at all. It fails if there's anything but an empty folder there.

@@ -33,9 +33,9 @@ type Unusable { message: Text }
 type WriteFailed { folder: Text, reason: Text }
 
 fn extract(manuals: Path, out: Path, options: Options) {
-  // What's saved has passed the check that it expands to the manuals that were read.
-  claim before folders.save_library(_, library, _) {
-    last folders.read_manuals returned found and extraction.expands_to(library, found.documents)
+  // The files that are saved have passed the check that they expand to the manuals that were read.
+  claim before folders.save_documents(_, files) {
+    last folders.read_manuals returned found and extraction.expands_to(files, found.documents)
   }
 
   require_apart(manuals, out)
@@ -45,11 +45,13 @@ fn extract(manuals: Path, out: Path, options: Options) {
   extracted = extraction.extract(source, options.min_saving)
   groups = near.find_groups(source.wordings, options.similarity)
   for_editor = [reports.fragment_uses(source, extracted), reports.near_matches(source, groups)]
-  folders.save_library(out, extracted.library, for_editor) catch e {
+  summary = reports.summary(source, extracted, groups)
+  files = extraction.checked_files(extracted.library, for_editor, contents.documents)
+  folders.save_documents(out, files) catch e {
     fail WriteFailed { folder: out.text(), reason: "{e}" }
   }
 
-  Console.print(reports.summary(source, extracted, groups))
+  Console.print(summary)
 }
 
 fn expand(library_folder: Path, out: Path) {
