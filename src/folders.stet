@@ -48,9 +48,12 @@ fn read_below(folder: io.Folder, subfolder: Str) -> Contents {
 
 // Creates the folder whole or not at all. It fails if there's anything but an empty folder there.
 pub fn save_documents(path: Path, documents: [Document]) {
+  // The names are those of the user's own files, so the limits for a stranger's archive are lifted.
   options = system.TreeOptions {
     max_total_bytes: Size.largest(),
     max_entries: Size.largest(),
+    max_depth: Size.largest(),
+    allow_control_chars: true,
     mode: 0o666,
     allow_empty_target: true,
   }

@@ -2,6 +2,7 @@
 import server/scenarios {
   CommandResult, check_all_or_nothing, check_concurrent, read_file, run_command, write_file,
 }
+import ./outlines
 
 const small = """
   # EX-200
@@ -83,6 +84,25 @@ test "extract reports its fragments and the near matches" with scenarios {
   })
 }
 
+test "drawn manuals come back from the disk, whatever they're named" (seed: u8) with scenarios {
+  names = each(
+    ["manuals/a.md", "fragments/0001.md", "fragments.txt"],
+    ["a.md/b.md", "a.MD", "Prüfung \\ 1 .Txt"],
+    ["tab\t.md", "new\nline/a.md", "d/".repeat(130) + "deep.md"],
+  )
+
+  drawn = outlines.draw(seed)
+  scenarios.run(main, autostart: false, () => {
+    for at, name in names { write_file("in/{name}", drawn[at].text) }
+    expect run_command("extract in out").stderr == ""
+    expect run_command("expand out back") == CommandResult { stdout: "Expanded 3 manuals.\n" }
+    for at, name in names {
+      expect read_file("back/{name}") == drawn[at].text
+      expect read_file("in/{name}") == drawn[at].text
+    }
+  })
+}
+
 test "manuals that share too little come through unchanged" with scenarios {
   with_tool(() => {
     write_file("in/brake.png", "picture")
@@ -122,6 +142,13 @@ test "folders that can't be used are refused" with scenarios {
 
 test "whatever fails, the output appears whole or not at all" with scenarios {
   with_tool(() => check_all_or_nothing("extract in out"))
+}
+
+test "so do the expanded manuals" with scenarios {
+  with_tool(() => {
+    expect run_command("extract in out").exit_code == 0
+    check_all_or_nothing("expand out back")
+  })
 }
 
 test "two runs with the same output act as if one ran after the other" with scenarios {
