@@ -32,11 +32,17 @@ type Unusable { message: Text }
 
 type WriteFailed { folder: Text, reason: Text }
 
+// The only change to the disk is a save of one whole folder.
+claim never uses files except [files.read, folders.save_documents]
+
 fn extract(manuals: Path, out: Path, options: Options) {
   // The files that are saved have passed the check that they expand to the manuals that were read.
   claim before folders.save_documents(_, files) {
     last folders.read_manuals returned found and extraction.expands_to(files, found.documents)
   }
+
+  claim before folders.save_documents(folder, _) { io.is_within(folder, manuals) returned false }
+  claim folders.save_documents.calls.size <= 1
 
   require_apart(manuals, out)
   contents = folders.read_manuals(manuals)
@@ -55,6 +61,12 @@ fn extract(manuals: Path, out: Path, options: Options) {
 }
 
 fn expand(library_folder: Path, out: Path) {
+  claim before folders.save_documents(folder, _) {
+    io.is_within(folder, library_folder) returned false
+  }
+
+  claim folders.save_documents.calls.size <= 1
+
   require_apart(library_folder, out)
   (library, skipped) = folders.read_library(library_folder)
   require_manuals(library.manuals, skipped)

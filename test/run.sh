@@ -40,6 +40,9 @@ expect_text 'empty/de/Prüfung 1.txt' 'Lock out the {{model:EX-900}}'
 # Nothing is overwritten, and no link is followed out of the manuals' folder.
 expect_exit 3 "$PROGRAM" expand library in
 diff -r in back
+ln -s in/de shortcut
+expect_exit 2 "$PROGRAM" extract in shortcut/out
+diff -r in back
 expect_exit 1 "$PROGRAM" extract library/manuals again
 ln -s ../back/a.md in/link.md
 expect_exit 2 "$PROGRAM" extract in again
