@@ -38,31 +38,35 @@ fn is_copy(placed: [Placed], first: Int, other: Int, length: Int) -> Bool {
   for offset in 0..length {
     (one, two) = (placed[first + offset], placed[other + offset])
     if not two.is_free or two.manual != placed[other].manual { return false }
-    if one.block.kind != two.block.kind { return false }
-    if offset > 0 and one.block.is_tight != two.block.is_tight { return false }
+    if one.block.kind != two.block.kind or one.block.pattern() != two.block.pattern() {
+      return false
+    }
+
+    if offset > 0 and one.block.gap() != two.block.gap() { return false }
   }
 
   true
 }
 
+// As NOTES.md says, it leaves out a label's #2 and the CR at the end of the fragment's file.
 fn model_saving(placed: [Placed], passage: Passage) -> Int {
   copies = passage.starts.map(at => placed[at..at + passage.length].map(each_one => each_one.block))
-  var fragment = "", passed = Set<Text>()
+  var fragment = "", passed = Set<List<Text>>()
   var references: List<Text> = List.filled(copies.size, "@fragment 0000")
   for offset, block in copies[0] {
     if offset > 0 { fragment.add(block.gap()) }
-    values = copies.map(blocks => blocks[offset].value.name)
-    if values.all(value => value == values[0]) {
-      fragment.add(block.text())
-      continue
+    var text = block.pattern()
+    for mark in [`{{model:@}}`, `{{part:@}}`, `{{model:%}}`, `{{drawing:%}}`] {
+      if not text.contains(mark) { continue }
+      values = copies.map(blocks => blocks[offset].filled(mark))
+      if values.all(value => value == values[0]) { continue }
+      text = text.replace(mark, mark.cut(':').0 + "}}")
+      if passed.has(values) { continue }
+      passed.add(values)
+      for at, value in values { references[at] += " {value}" }
     }
 
-    fragment.add(block.kind.pattern.replace(":@", ""))
-    for name in ["model", "part", "drawing"] {
-      if not block.kind.pattern.contains(name) or passed.has("{name}{values}") { continue }
-      passed.add("{name}{values}")
-      for at, value in values { references[at] += " \{\{{name}:{value}}}" }
-    }
+    fragment.add(block.filled(text))
   }
 
   before = copies.sum(blocks => samples.written(blocks).size)
