@@ -2,6 +2,7 @@
 import server/scenarios {
   CommandResult, check_all_or_nothing, check_concurrent, read_file, run_command, write_file,
 }
+import ./editor
 import ./outlines
 
 const small = """
@@ -81,6 +82,22 @@ test "extract reports its fragments and the near matches" with scenarios {
       """
     expect run_command("extract in strict --similarity 95").exit_code == 0
     expect read_file("strict/near-matches.txt") == ""
+  })
+}
+
+test "near-matches.txt lists every place of every near block, and no other" with scenarios {
+  similarity = each(1, 50, 75, 100)
+  scenarios.run(main, autostart: false, () => {
+    var places = 0
+    for seed in 0..40 {
+      drawn = editor.draw(u64(seed + 100 * similarity))
+      for (name, text) in drawn.manuals { write_file("in{seed}/{name}", text) }
+      expect run_command("extract in{seed} out{seed} --similarity {similarity}").exit_code == 0
+      report = read_file("out{seed}/near-matches.txt") else panic("there's no report")
+      places += editor.expect_every_near_block(report, drawn, similarity)
+    }
+
+    expect places > 0
   })
 }
 
