@@ -14,8 +14,50 @@ const letters = ascii_set_where(c => c.is_letter())
 const digits = ascii_set("0123456789")
 pub const name_bytes = ascii_set_where(c => c.is_letter() or c.is_digit() or c is '_' | '-')
 
+spec fn is_doubled(text: [u8], at: Int, brace: u8) -> Bool {
+  0 <= at < text.size - 1 and text[at] == brace and text[at + 1] == brace
+}
+
+spec fn is_letter(c: u8) -> Bool { c is 'a'..='z' | 'A'..='Z' }
+
+spec fn is_in_name(c: u8) -> Bool { is_letter(c) or c is '0'..='9' | '_' | '-' }
+
+// Says whether this is one pair of double braces and what they hold, all on one line.
+spec fn is_braced(written: [u8]) -> Bool {
+  written.size > 4
+    and is_doubled(written, 0, '{')
+    and is_doubled(written, written.size - 2, '}')
+    and is_letter(written[2])
+    and every at in 2..written.size - 2 {
+      written[at] != '\n' and not is_doubled(written, at, '{') and not is_doubled(written, at, '}')
+    }
+}
+
+// Says whether this is exactly one marked value, with no wording before or after it.
+pub spec fn is_value(written: [u8]) -> Bool {
+  is_braced(written) and any colon in 3..written.size - 2 {
+    written[colon] == ':' and every at in 2..colon { is_in_name(written[at]) }
+  }
+}
+
+pub spec fn is_parameter(written: [u8]) -> Bool {
+  is_braced(written)
+    and every at in 2..written.size - 2 { is_in_name(written[at]) or written[at] == '#' }
+}
+
+pub spec fn is_mark(text: [u8], mark: Mark) -> Bool {
+  mark.end <= text.size and match mark.kind {
+    :value => is_value(text[mark.start..mark.end])
+    :parameter => is_parameter(text[mark.start..mark.end])
+  }
+}
+
 // Returns the marks in order. Braces that begin neither kind of mark are ordinary wording.
 pub fn find_all(text: Str) -> List<Mark> {
+  claim if succeeds {
+    every mark in result { is_mark(text, mark) }
+  }
+
   var found = List<Mark>(), at = 0
   while text.bytes[at..].find('{') is some(distance) {
     at += distance
@@ -31,6 +73,8 @@ pub fn find_all(text: Str) -> List<Mark> {
 }
 
 fn mark_at(text: Str, start: Size) -> Mark? {
+  claim if succeeds and result is some(mark) { mark.start == start and is_mark(text, mark) }
+
   rest = try text.bytes[start..].strip_prefix("\{\{")
   if not letters.has(try rest.first()) { return none }
   label_start = start + 2
@@ -48,6 +92,12 @@ fn mark_at(text: Str, start: Size) -> Mark? {
 // A value can't hold opening braces. If it could, a value that was left open would swallow the
 // wording up to the end of the next one, and differences in that wording would be merged.
 fn value_end(text: [u8], from: Size) -> Size? {
+  claim if result is some(end) {
+    from <= end - 2 and is_doubled(text, end - 2, '}') and every at in from..end - 2 {
+      text[at] != '\n' and not is_doubled(text, at, '{') and not is_doubled(text, at, '}')
+    }
+  }
+
   for at in from..text.size {
     if text[at..].starts_with("}}") { return at + 2 }
     if text[at] == '\n' or text[at..].starts_with("\{\{") { return none }
