@@ -32,11 +32,24 @@ pub fn checked_files(
 }
 
 pub fn expands_to(files: [Document], originals: [Document]) -> Bool {
+  claim if result and layout.library_in(files) returns library {
+    are_expansions(library, originals)
+  }
+
   expanded = expand(layout.library_in(files)) catch _ { return false }
   expanded == originals
 }
 
+spec fn are_expansions(library: Library, whole: [Document]) -> Bool {
+  whole.size == library.manuals.size and every at, manual in library.manuals {
+    whole[at].name == manual.name
+      and fragments.is_expansion(manual.text, library.files, whole[at].text)
+  }
+}
+
 pub fn expand(library: Library) -> List<Document> {
+  claim if succeeds { are_expansions(library, result) }
+
   library.manuals.map(manual => {
     text = fragments.expand(manual.text, library.files) catch e {
       fail corpus.Invalid { manual: manual.name, line: e.line, message: e.problem.message() }

@@ -3,6 +3,7 @@
 // A reference is a line such as `@fragment 0001 {{model:EX-200}} {{torque:45}} {{torque:60}}`. In
 // the fragment, `{{torque}}` stands for the first value of that name, and `{{torque#2}}` for the
 // second.
+import ./edits { Edit }
 import ./marks
 import ./markup
 
@@ -53,7 +54,11 @@ pub fn file_of(body: Str) -> Text {
   if body.contains("\r\n") or body.ends_with("\r") { "{body}\r\n" } else { "{body}\n" }
 }
 
-fn body_of(file: Str) -> Str { file.strip_suffix("\r\n") else file.trim_suffix("\n") }
+fn body_of(file: Str) -> Str {
+  claim file == result or file == result + "\n" or file == result + "\r\n"
+
+  file.strip_suffix("\r\n") else file.trim_suffix("\n")
+}
 
 // Returns the number of the first line that's a reference.
 pub fn find_reference(text: Str) -> Int? {
@@ -63,26 +68,66 @@ pub fn find_reference(text: Str) -> Int? {
 
 fn is_reference(line: Str) -> Bool { line.starts_with(keyword) }
 
+// Says whether a passage is a fragment's body with marked values in place of parameters, and with
+// nothing else changed.
+spec fn is_filled_in(body: [u8], passage: [u8]) -> Bool {
+  any fillings: List<Edit> {
+    edits.turn(fillings, body, passage) and every filling in fillings { fills(body, filling) }
+  }
+}
+
+spec fn fills(body: [u8], change: Edit) -> Bool {
+  change.end <= body.size
+    and marks.is_parameter(body[change.start..change.end])
+    and marks.is_value(change.text)
+}
+
+// Says whether an edit replaces a reference with the fragment that it names, filled in.
+spec fn expands(manual: [u8], files: Map<Text, Text>, change: Edit) -> Bool {
+  change.end <= manual.size and any name, file in files {
+    names(manual[change.start..change.end], name) and is_filled_in(body_of(file), change.text)
+  }
+}
+
+spec fn names(line: [u8], name: [u8]) -> Bool {
+  line.starts_with(keyword)
+    and name == line[keyword.size..line.skip(keyword.size, marks.name_bytes)]
+}
+
+// Says whether `whole` is the manual with references expanded, and with nothing else changed.
+pub spec fn is_expansion(manual: [u8], files: Map<Text, Text>, whole: [u8]) -> Bool {
+  any passages: List<Edit> {
+    edits.turn(passages, manual, whole)
+      and every passage in passages { expands(manual, files, passage) }
+  }
+}
+
 // Replaces each reference in a manual. `files` maps each fragment's name to its file's text.
 pub fn expand(manual: Str, files: Map<Text, Text>) -> Text {
-  var expanded = "", done = 0
+  claim if succeeds { is_expansion(manual, files, result) }
+
+  var passages = List<Edit>()
   for index, line in markup.lines(manual) {
+    invariant every passage in passages { expands(manual, files, passage) }
+
     content = manual[line.start..line.end]
     if not is_reference(content) { continue }
-    passage = fill(parse_reference(content), files) catch problem {
+    text = fill(parse_reference(content), files) catch problem {
       fail Invalid { line: index + 1, problem }
     }
 
-    expanded.add(manual[done..line.start])
-    expanded.add(passage)
-    done = line.end
+    passages.push(Edit { start: line.start, end: line.end, text })
   }
 
-  expanded.add(manual[done..])
-  expanded
+  edits.apply(manual, passages)
 }
 
 fn parse_reference(line: Str) -> Reference {
+  claim if succeeds and line.starts_with(keyword) { names(line, result.name) }
+  claim if succeeds {
+    every _, value in result.arguments { marks.is_value(value) }
+  }
+
   var done = line.skip(keyword.size, marks.name_bytes)
   name = line[keyword.size..done]
   found = marks.find_all(line) catch _ { fail Problem.bad_reference }
@@ -101,20 +146,28 @@ fn parse_reference(line: Str) -> Reference {
 }
 
 fn fill(call: Reference, files: Map<Text, Text>) -> Text {
+  proved require every _, value in call.arguments { marks.is_value(value) }
+  claim if succeeds {
+    files.get(call.name) is some(file) and is_filled_in(body_of(file), result)
+  }
+
   name = call.name
   body = body_of(files.get(name) else fail Problem.unknown_fragment(name))
   if body.split('\n').any(line => is_reference(line)) { fail Problem.nested_reference(name) }
   found = marks.find_all(body) catch _ { fail Problem.bad_fragment(name) }
-  var used = Set<Text>()
-  passage = marks.replace(body, found, (_, mark) => {
-    if mark.kind is :value { return body[mark.start..mark.end] }
+  var used = Set<Text>(), fillings = List<Edit>()
+  for mark in found {
+    invariant every filling in fillings { fills(body, filling) }
+
+    if mark.kind is :value { continue }
     used.add(mark.label)
-    call.arguments.get(mark.label) else fail Problem.missing_value(name, mark.label)
-  })
+    text = call.arguments.get(mark.label) else fail Problem.missing_value(name, mark.label)
+    fillings.push(Edit { start: mark.start, end: mark.end, text })
+  }
 
   for label, _ in call.arguments {
     if not used.has(label) { fail Problem.unused_value(name, label) }
   }
 
-  passage
+  edits.apply(body, fillings)
 }
