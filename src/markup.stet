@@ -1,5 +1,6 @@
 // Splits a manual into blocks. A list item or a box is one block with all that's nested in it, and
 // fragments are made of whole blocks, so they can't begin or end inside one.
+part markup_rules
 
 pub table Kind | title: Str {
   paragraph    | "paragraph"
@@ -32,7 +33,9 @@ data Row { line: Line, indent: Size, role: Role }
 data Group { kind: Kind, first: Size, last: Size }
 
 // The boxes and the listing that are open, each with the number of the line that opened it.
-data Enclosures { boxes: List<Int> = [], listing: (Text, Int)? = none }
+data Enclosures { boxes: List<Int> = [], listing: (Fence, Int)? = none }
+
+type Fence = Text where it.size >= 3
 
 const byte_order_mark = "\u{feff}"
 const tab_width = 4
@@ -40,9 +43,13 @@ const digits = ascii_set("0123456789")
 
 // Lines end with LF or CR LF. A byte-order mark isn't part of the first one.
 pub fn lines(text: Str) -> List<Line> {
+  claim are_lines(text, result)
+
   var found = List<Line>()
   var start = if text.starts_with(byte_order_mark) { byte_order_mark.size } else { 0 }
   while start < text.size {
+    invariant are_lines_up_to(text, found, min(start, text.size))
+
     rest = text.bytes[start..]
     size = rest.find_or_end('\n')
     has_return = size < rest.size and rest[..size].ends_with("\r")
@@ -118,8 +125,14 @@ fn continues(group: Group, rows: [Row], at: Size) -> Bool {
 }
 
 fn classify(text: Str) -> List<Row> {
+  claim if succeeds { are_rows(text, result) }
+
   var rows = List<Row>(), open = Enclosures {}
-  for index, line in lines(text) {
+  found = lines(text)
+  for index, line in found {
+    invariant rows.size == index and every at, row in rows { is_row(text, found, at, row) }
+    invariant open.nesting() == nesting_at(text, found, index)
+
     content = text[line.start..line.end]
     role = open.read(content.trim(), index + 1)
     rows.push(Row { line, indent: indent_of(content), role })
@@ -130,8 +143,16 @@ fn classify(text: Str) -> List<Row> {
   rows
 }
 
+spec fn Enclosures.nesting(self) -> Nesting {
+  Nesting { boxes: @boxes.size, fence: if @listing is some((fence, _)) { fence.bytes } else { [] } }
+}
+
 // Returns the role of the next line, which has been trimmed, and notes what it opens or closes.
 fn Enclosures.read(edit self, content: Str, line: Int) -> Role {
+  claim if succeeds { result == role_in(old @nesting(), content) }
+  claim if succeeds { @nesting() == nesting_after(old @nesting(), content) }
+  claim fails == (closes_box(content) and is_outside(old @nesting()))
+
   if @listing is some((fence, _)) {
     if content.starts_with(fence) and content.bytes.all(c => c == fence[0]) { @listing = none }
     return :enclosed
@@ -163,12 +184,20 @@ fn Enclosures.read(edit self, content: Str, line: Int) -> Role {
 fn is_box_end(content: Str) -> Bool { content.size >= 3 and content.bytes.all(c => c == ':') }
 
 fn is_heading(content: Str) -> Bool {
+  claim result == is_title(content)
+
   level = content.skip(0, "#")
   level > 0 and content.get(level) is some(' ' | '\t')
 }
 
 // Returns the backticks or tildes that open a listing.
 fn fence_of(content: Str) -> Str? {
+  claim if result is some(fence) {
+    fence.size >= 3 and fence == opening_fence(content)
+  } else {
+    opening_fence(content).size == 0
+  }
+
   size = max(content.skip(0, "`"), content.skip(0, "~"))
   if size < 3 or content[size..].has(content[0]) { return none }
   content[..size]
@@ -176,6 +205,9 @@ fn fence_of(content: Str) -> Str? {
 
 // Returns what follows a marker such as "-", "*", "+", "12." or "12)".
 fn after_item_marker(content: Str) -> Str? {
+  claim (result is not none) == is_item(content)
+  claim if result is some(item_text) { item_text == without_marker(content) }
+
   digit_count = content.skip(0, digits)
   sign = try content.get(digit_count)
   is_marker = if digit_count > 0 { sign is '.' | ')' } else { sign is '-' | '*' | '+' }
@@ -186,12 +218,16 @@ fn after_item_marker(content: Str) -> Str? {
 
 // Counts past all that `trim` removes, so that a page break doesn't hide the indent after it.
 fn indent_of(content: Str) -> Size {
+  claim result == indent_from(content, 0)
+
   var columns = 0
-  for c in content.bytes {
+  for at, c in content.bytes {
+    invariant indent_from(content.bytes[at..], columns) == indent_from(content, 0)
+
     match c {
       ' ' => columns += 1
       '\t' => columns += tab_width - columns % tab_width
-      '\r' | '\u{c}' => {}
+      '\n' | '\r' | '\u{c}' => {}
       else => break
     }
   }

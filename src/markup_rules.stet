@@ -1,0 +1,147 @@
+part of markup
+
+// What the markup means, for the claims in markup.stet. It's written from README.md and NOTES.md,
+// and shares no function with the code that it judges.
+
+// Says whether these are all the lines of the text, in order and without their endings.
+spec fn are_lines(text: [u8], found: [Line]) -> Bool { are_lines_up_to(text, found, text.size) }
+
+spec fn are_lines_up_to(text: [u8], found: [Line], end: Int) -> Bool {
+  top = if text.starts_with("\u{feff}") { 3 } else { 0 }
+  (every i, line in found {
+    is_line(text, line) and line.start == if i == 0 { top } else { after(text, found[i - 1]) }
+  }) and end == if found.size == 0 { top } else { after(text, found[found.size - 1]) }
+}
+
+spec fn is_line(text: [u8], line: Line) -> Bool {
+  line.end <= text.size
+    and (every at in line.start..line.end { text[at] != '\n' })
+    and (line.end == text.size or text[line.end] == '\n' or appears_at(text, "\r\n", line.end))
+}
+
+// Where the next line starts.
+spec fn after(text: [u8], line: Line) -> Int {
+  if line.end >= text.size {
+    text.size
+  } else if text[line.end] == '\r' {
+    line.end + 2
+  } else {
+    line.end + 1
+  }
+}
+
+spec fn is_space(c: u8) -> Bool { c is ' ' | '\t' | '\n' | '\r' | '\u{c}' }
+
+// The column in which a line's text begins, when it's counted from `column`.
+spec fn indent_from(line: [u8], column: Int) -> Int {
+  first = line.first() else return column
+  if not is_space(first) { return column }
+  next = if first == ' ' {
+    column + 1
+  } else if first == '\t' {
+    (column / 4 + 1) * 4
+  } else {
+    column
+  }
+
+  indent_from(line[1..], next)
+}
+
+// The rest are about a line that has been trimmed.
+
+spec fn first_word_size(content: [u8]) -> Int {
+  content.find_where(c => c is ' ' | '\t') else content.size
+}
+
+spec fn is_item(content: [u8]) -> Bool {
+  size = first_word_size(content)
+  (size == 1 and content[0] is '-' | '*' | '+')
+    or (size > 1
+      and content[size - 1] is '.' | ')'
+      and every at in 0..size - 1 { content[at] is '0'..='9' })
+}
+
+spec fn without_marker(content: [u8]) -> [u8] {
+  if not is_item(content) { return content }
+  rest = content[first_word_size(content)..]
+  rest[(rest.find_where(c => not is_space(c)) else rest.size)..]
+}
+
+spec fn is_title(content: [u8]) -> Bool {
+  size = first_word_size(content)
+  0 < size < content.size and every at in 0..size { content[at] == '#' }
+}
+
+spec fn closes_box(content: [u8]) -> Bool {
+  content.size >= 3 and every c in content { c == ':' }
+}
+
+spec fn opens_box(content: [u8]) -> Bool {
+  content.starts_with(":::") and any c in content { c != ':' }
+}
+
+// The backticks or tildes that open a listing, or nothing.
+spec fn opening_fence(content: [u8]) -> [u8] {
+  if not content.starts_with("```") and not content.starts_with("~~~") { return [] }
+  size = content.find_where(c => c != content[0]) else content.size
+  if every at in size..content.size { content[at] != content[0] } { content[..size] } else { [] }
+}
+
+spec fn closes_listing(content: [u8], fence: [u8]) -> Bool {
+  content.starts_with(fence) and fence.size > 0 and every c in content { c == fence[0] }
+}
+
+// How many boxes are open, and the fence of the listing that's open, if one is.
+spec data Nesting { boxes: Int, fence: [u8] }
+
+spec fn is_outside(nesting: Nesting) -> Bool { nesting.boxes == 0 and nesting.fence.size == 0 }
+
+spec fn nesting_after(before: Nesting, content: [u8]) -> Nesting {
+  if before.fence.size > 0 {
+    return if closes_listing(content, before.fence) {
+      Nesting { ..before, fence: [] }
+    } else {
+      before
+    }
+  }
+
+  if closes_box(content) { return Nesting { ..before, boxes: before.boxes - 1 } }
+  if opens_box(without_marker(content)) { return Nesting { ..before, boxes: before.boxes + 1 } }
+  Nesting { ..before, fence: opening_fence(without_marker(content)) }
+}
+
+spec fn role_in(before: Nesting, content: [u8]) -> Role {
+  if not is_outside(before) { return :enclosed }
+  if content.size == 0 { return :blank }
+  if is_item(content) { return :begins(:item) }
+  if opens_box(content) { return :begins(:box) }
+  if opening_fence(content).size > 0 { return :begins(:listing) }
+  if is_title(content) { :begins(:heading) } else { :begins(:paragraph) }
+}
+
+spec fn text_of(text: [u8], line: Line) -> [u8] {
+  if line.end <= text.size { text[line.start..line.end] } else { [] }
+}
+
+// What's open after the first `count` lines.
+spec fn nesting_at(text: [u8], found: [Line], count: Int) -> Nesting {
+  if not 0 < count <= found.size { return Nesting { boxes: 0, fence: [] } }
+  nesting_after(nesting_at(text, found, count - 1), text_of(text, found[count - 1]).trim())
+}
+
+spec fn is_row(text: [u8], found: [Line], at: Int, row: Row) -> Bool {
+  0 <= at < found.size
+    and row.line == found[at]
+    and row.indent == indent_from(text_of(text, row.line), 0)
+    and row.role == role_in(nesting_at(text, found, at), text_of(text, row.line).trim())
+}
+
+// Says whether each line has its right indent and role, and nothing is left open.
+spec fn are_rows(text: [u8], rows: [Row]) -> Bool {
+  any found: List<Line> {
+    are_lines(text, found)
+      and rows.size == found.size
+      and (every at, row in rows { is_row(text, found, at, row) })
+      and is_outside(nesting_at(text, found, found.size))
+  }
+}
