@@ -61,6 +61,10 @@ pub fn lines(text: Str) -> List<Line> {
 }
 
 pub fn parse(text: Str) -> List<Block> {
+  claim if succeeds {
+    every block in result { is_whole(text, block) }
+  }
+
   rows = classify(text)
   group_rows(rows).map(group => Block {
     kind: group.kind,
@@ -99,9 +103,20 @@ spec fn divides(groups: [Group], rows: [Row], end: Int) -> Bool {
 
 fn group_rows(rows: [Row]) -> List<Group> {
   claim divides(result, rows, rows.size)
+  claim every group in result { may_begin(rows, group.first) and may_end(rows, group.last) }
 
   var groups = List<Group>()
   for at, row in rows {
+    invariant divides(groups, rows, at)
+    invariant every group in groups { may_begin(rows, group.first) }
+    invariant every item in 0..at {
+      if item_reaches(rows, item, at - 1) {
+        groups.last() is some(open)
+          and open.kind is :item
+          and rows[open.first].indent <= rows[item].indent
+      }
+    }
+
     if row.role is :blank { continue }
     if row.role is :begins(kind)
         and not (groups.last() is some(open) and continues(open, rows, at)) {
@@ -109,6 +124,10 @@ fn group_rows(rows: [Row]) -> List<Group> {
     } else {
       groups[groups.size - 1].last = at
     }
+  }
+
+  prove every i, group in groups { may_end(rows, group.last) } by {
+    if i + 1 < groups.size { prove may_begin(rows, groups[i + 1].first) }
   }
 
   groups

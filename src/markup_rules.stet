@@ -145,3 +145,41 @@ spec fn are_rows(text: [u8], rows: [Row]) -> Bool {
       and is_outside(nesting_at(text, found, found.size))
   }
 }
+
+// Says whether the list item that begins in row `item`, at any depth, goes on as far as row `at`.
+spec fn item_reaches(rows: [Row], item: Int, at: Int) -> Bool {
+  0 <= item <= at < rows.size
+    and rows[item].role == :begins(:item)
+    and every next in item + 1..at + 1 {
+      rows[next].role is :blank | :enclosed
+        or rows[next].indent > rows[item].indent
+        or (rows[next].role == :begins(:paragraph) and rows[next - 1].role is not :blank)
+    }
+}
+
+// Says whether a row of text is inside no box, listing or item that began above it.
+spec fn may_begin(rows: [Row], at: Int) -> Bool {
+  0 <= at < rows.size
+    and rows[at].role is :begins(_)
+    and every item in 0..at { not item_reaches(rows, item, at) }
+}
+
+// Says whether only blank rows follow this one, up to the end or to one where a block may begin.
+spec fn may_end(rows: [Row], last: Int) -> Bool {
+  0 <= last < rows.size and any next in last + 1..rows.size + 1 {
+    (next == rows.size or may_begin(rows, next))
+      and every at in last + 1..next { rows[at].role is :blank }
+  }
+}
+
+// Says whether a block is whole lines of the text, and cuts no list item, box or listing.
+pub spec fn is_whole(text: [u8], block: Block) -> Bool {
+  opaque
+  any rows: List<Row> {
+    are_rows(text, rows)
+      and may_begin(rows, block.first_line - 1)
+      and may_end(rows, block.last_line - 1)
+      and block.start == rows[block.first_line - 1].line.start
+      and block.end == rows[block.last_line - 1].line.end
+  }
+}
