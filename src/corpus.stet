@@ -28,11 +28,28 @@ pub data Entry {
 }
 
 // Each wording and each value is listed once, however many blocks have it.
-pub data Corpus {
-  manuals: [Document],
-  entries: List<Entry>,
-  wordings: List<Wording>,
-  values: List<Value>,
+pub type Corpus {
+  pub readonly manuals: [Document],
+  pub readonly entries: List<Entry>,
+  pub readonly wordings: List<Wording>,
+  pub readonly values: List<Value>,
+}
+  claim are_blocks_of(@manuals, @entries)
+  claim lists_positions(@wordings, @entries)
+
+// Each entry is a whole block of its manual, and a gap never leads from one manual to the next.
+spec fn are_blocks_of(manuals: [Document], entries: [Entry]) -> Bool {
+  every at, entry in entries {
+    entry.manual < manuals.size
+      and markup.is_whole(manuals[entry.manual].text, entry.block)
+      and (entry.gap is none or (at > 0 and entries[at - 1].manual == entry.manual))
+  }
+}
+
+spec fn lists_positions(wordings: [Wording], entries: [Entry]) -> Bool {
+  every id, wording in wordings {
+    every at in wording.positions { at < entries.size and entries[at].wording == id }
+  }
 }
 
 // A manual that can't be read.
@@ -43,11 +60,18 @@ pub Invalid is Shown {
 }
 
 pub fn read(manuals: [Document]) -> Corpus {
+  claim if succeeds { result.manuals == manuals }
+
   var entries = List<Entry>(), wordings = List<Wording>(), values = List<Value>()
   var wording_ids = Map<Text, Size>(), value_ids = Map<Text, Size>(), gap_ids = Map<Text, Size>()
   for index, manual in manuals {
+    invariant are_blocks_of(manuals, entries) and lists_positions(wordings, entries)
+
     var previous_end: Size? = none
     for block in blocks_of(manual) {
+      invariant are_blocks_of(manuals, entries) and lists_positions(wordings, entries)
+      invariant previous_end is none or (entries.last() is some(last) and last.manual == index)
+
       text = manual.text[block.start..block.end]
       found = values_in(manual, block)
       wording_text = marks.replace(text, found, (_, mark) => marks.parameter(mark.label))
@@ -84,6 +108,10 @@ fn id_of(edit ids: Map<Text, Size>, text: Str) -> Size {
 
 // A reference that was already there couldn't be told from a new one, so it's refused.
 fn blocks_of(manual: Document) -> List<markup.Block> {
+  claim if succeeds {
+    every block in result { markup.is_whole(manual.text, block) }
+  }
+
   if fragments.find_reference(manual.text) is some(line) {
     message = "this line already refers to a fragment, so expand the manual first"
     fail Invalid { manual: manual.name, line, message }
@@ -113,6 +141,12 @@ fn invalid_at(manual: Document, offset: Size, message: Str) -> Invalid {
 
 // A run of `length` blocks, with a copy at each of the positions in `starts`, which are in order.
 pub data Passage { starts: List<Size>, length: Size }
+
+// Says whether these blocks follow each other in one manual.
+pub spec fn Corpus.is_run(self, start: Int, length: Int) -> Bool {
+  0 <= start < start + length <= @entries.size
+    and every at in start + 1..start + length { @entries[at].gap is not none }
+}
 
 // Returns where a run of blocks starts and ends in its manual's text.
 pub fn Corpus.span(self, start: Size, length: Size) -> (Size, Size) {

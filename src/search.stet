@@ -1,5 +1,7 @@
 // Chooses the passages to share, greedily: first the one that saves the most, then the one that
 // saves the most among the blocks that are still free, and so on.
+part search_rules
+
 import ./corpus { Corpus, Passage }
 import ./saving { Meter }
 
@@ -28,6 +30,11 @@ fn comes_first(one: (Rank, Size), other: (Rank, Size)) -> Bool { one > other }
 
 // Returns the passages in the order they were chosen. Each saves at least `min_saving` bytes.
 pub fn choose(source: Corpus, min_saving: Int) -> List<Passage> {
+  claim every passage in result { is_passage(source, passage) }
+  claim every i in 0..result.size {
+    every j in 0..i { are_apart(result[j], result[i]) }
+  }
+
   var search = Search {
     min_saving,
     is_taken: List.filled(source.entries.size, false),
@@ -35,37 +42,97 @@ pub fn choose(source: Corpus, min_saving: Int) -> List<Passage> {
     best: List.filled(source.wordings.size, none),
   }
 
-  for wording in 0..source.wordings.size { search.update(source, wording) }
+  for wording in 0..source.wordings.size {
+    invariant search.fits(source)
+    invariant every id, best in search.best { search.is_current(source, id, best) }
+
+    search.update(source, wording)
+  }
 
   var chosen = List<Passage>()
   while search.queue.pop(comes_first) is some((rank, wording)) {
+    invariant search.fits(source)
+    invariant every id, best in search.best { search.is_current(source, id, best) }
+    invariant every earlier in chosen { is_passage(source, earlier) and search.has_taken(earlier) }
+    invariant every i in 0..chosen.size {
+      every j in 0..i { are_apart(chosen[j], chosen[i]) }
+    }
+
     candidate = search.best[wording] else continue
     if candidate.rank() != rank { continue }
     passage = candidate.passage
     affected = search.affected_by(source, passage)
-    for start in passage.starts {
-      for at in start..start + passage.length { search.is_taken[at] = true }
+    prove every earlier in chosen { are_apart(earlier, passage) } by {
+      free_is_apart_from_taken(search, earlier, passage)
     }
 
-    for stale in affected { search.update(source, stale) }
+    spec before = search
+    search.take_copies(passage)
+    prove every id, best in search.best {
+      affected.has(id) or search.is_current(source, id, best)
+    } by {
+      unaffected_stays_current(before, search, source, passage, affected, id, best)
+    }
+
+    for stale in affected {
+      invariant search.fits(source)
+      invariant search.has_taken(passage) and every earlier in chosen { search.has_taken(earlier) }
+      invariant every id, best in search.best {
+        _rest.has(id) or search.is_current(source, id, best)
+      }
+
+      search.update(source, stale)
+    }
+
     chosen.push(passage)
   }
 
   chosen
 }
 
+fn Search.take_copies(edit self, passage: Passage) {
+  proved require every start in passage.starts { @is_free(start, passage.length) }
+  claim @took(old self, passage) and @has_taken(passage)
+
+  for start in passage.starts {
+    for at in start..start + passage.length { @is_taken[at] = true }
+  }
+}
+
 // Returns the wordings whose best passage may change when this one is taken. A saving can rise as
 // well as fall, as when the one copy that made a value into a parameter goes.
 fn Search.affected_by(self, source: Corpus, passage: Passage) -> Set<Size> {
+  claim every start in passage.starts { @notices(source, result, start, passage.length) }
+
   var affected = Set<Size>()
-  for start in passage.starts {
+  for index, start in passage.starts {
+    invariant every done in passage.starts[..index] {
+      @notices(source, affected, done, passage.length)
+    }
+
+    spec earlier = affected
+
     // The block after the copy counts too, since runs from there can no longer start earlier.
     end = start + passage.length
-    for at in start..end { affected.add(source.entries[at].wording) }
+    for at in start..end {
+      invariant every wording in earlier { affected.has(wording) }
+      invariant every done in start..at {
+        done < source.entries.size and affected.has(source.entries[done].wording)
+      }
+
+      affected.add(source.entries[at].wording)
+    }
+
     if @step_to(source, end) is some((_, wording)) { affected.add(wording) }
 
+    spec inside = affected
     var at = start
     while source.entries[at].gap is not none and not @is_taken[at - 1] {
+      invariant at <= start and every wording in inside { affected.has(wording) }
+      invariant every done in at..start {
+        if @runs_into(source, done, start) { affected.has(source.entries[done].wording) }
+      }
+
       at -= 1
       if at + @reach[at] > start { affected.add(source.entries[at].wording) }
     }
@@ -77,15 +144,27 @@ fn Search.affected_by(self, source: Corpus, passage: Passage) -> Set<Size> {
 // Finds the best passage that begins with this wording. Every length is measured, since a block
 // with many parameters can cost more than it saves.
 fn Search.update(edit self, source: Corpus, wording: Size) {
+  proved require @fits(source)
+  claim @is_taken == old @is_taken and @min_saving == old @min_saving
+  claim wording < @best.size and @is_current(source, wording, @best[wording])
+  claim @best == (old @best).with_item_at(wording, @best[wording])
+  claim @fits(source)
+  claim every at, entry in source.entries {
+    if entry.wording != wording { @reach[at] == (old @reach)[at] }
+  }
+
   starts = source.wordings[wording].positions.filter(at => not @is_taken[at])
   for start in starts { @reach[start] = 0 }
 
   var pending: List<Repeat> = [Repeat { starts, length: 1 }]
   var best: Candidate? = none, meter = Meter()
   while pending.pop() is some(repeat) {
+    invariant @fits(source) and @is_current(source, wording, best)
+    invariant every waiting in pending { @is_repeat(source, wording, waiting) }
+
     passage = Passage { starts: without_overlaps(repeat), length: repeat.length }
     if passage.starts.size < 2 or @is_better_from_earlier(source, repeat) { continue }
-    for start in repeat.starts { @reach[start] = repeat.length }
+    @note_reach(repeat)
 
     saved = meter.measure(source, passage.starts, passage.length)
     candidate = Candidate { passage, saving: saved }
@@ -98,6 +177,16 @@ fn Search.update(edit self, source: Corpus, wording: Size) {
 
   if best is some(found) { @queue.push((found.rank(), wording), comes_first) }
   @best[wording] = best
+}
+
+fn Search.note_reach(edit self, repeat: Repeat) {
+  claim identical(self, Search { ..old self, reach: @reach }) and @reach.size == old @reach.size
+  claim every start in repeat.starts { start < @reach.size and @reach[start] >= repeat.length }
+  claim every at, length in old @reach {
+    @reach[at] == length or (@reach[at] > length and repeat.starts.has(at))
+  }
+
+  for start in repeat.starts { @reach[start] = max(@reach[start], repeat.length) }
 }
 
 // Says whether this run, and every longer one, would save more by starting a block earlier.
@@ -127,6 +216,12 @@ fn Search.step_to(self, source: Corpus, next: Size) -> (Size, Size)? {
 
 // Returns the repeats that are one block longer, one for each way in which this one goes on.
 fn Search.lengthen(self, source: Corpus, repeat: Repeat) -> List<Repeat> {
+  claim every longer in result {
+    longer.length == repeat.length + 1 and every start in longer.starts {
+      repeat.starts.has(start) and @can_step_to(source, start + repeat.length)
+    }
+  }
+
   var longer = Map<(Size, Size), Repeat>()
   for start in repeat.starts {
     step = @step_to(source, start + repeat.length) else continue

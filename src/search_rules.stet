@@ -1,0 +1,131 @@
+part of search
+
+// The terms and lemmas for the proof that no block goes into two fragments. The search keeps a best
+// candidate for each wording, so the proof shows that none is kept once one of its blocks is taken.
+
+// Says whether a passage has at least two copies, each within one manual and clear of the next.
+spec fn is_passage(source: Corpus, passage: Passage) -> Bool {
+  passage.starts.size >= 2
+    and (every start in passage.starts { source.is_run(start, passage.length) })
+    and every i in 1..passage.starts.size {
+      passage.starts[i - 1] + passage.length <= passage.starts[i]
+    }
+}
+
+spec fn are_apart(one: Passage, other: Passage) -> Bool {
+  every a in one.starts {
+    every b in other.starts { a + one.length <= b or b + other.length <= a }
+  }
+}
+
+spec fn Search.is_free(self, start: Int, length: Int) -> Bool {
+  0 <= start
+    and start + length <= @is_taken.size
+    and every at in start..start + length { not @is_taken[at] }
+}
+
+spec fn Search.has_taken(self, passage: Passage) -> Bool {
+  every start in passage.starts {
+    start + passage.length <= @is_taken.size
+      and every at in start..start + passage.length { @is_taken[at] }
+  }
+}
+
+// Says whether a run is free, begins with this wording and is within the reach of its start.
+spec fn Search.watches(self, source: Corpus, wording: Int, start: Int, length: Int) -> Bool {
+  source.is_run(start, length)
+    and @is_free(start, length)
+    and source.entries[start].wording == wording
+    and start < @reach.size
+    and length <= @reach[start]
+}
+
+// Says whether a candidate could be taken now, and would be looked at again if that changed.
+spec fn Search.is_current(self, source: Corpus, wording: Int, best: Candidate?) -> Bool {
+  best is not some(candidate)
+    or (is_passage(source, candidate.passage)
+      and candidate.saving >= @min_saving
+      and every start in candidate.passage.starts {
+        @watches(source, wording, start, candidate.passage.length)
+      })
+}
+
+spec fn Search.is_repeat(self, source: Corpus, wording: Int, repeat: Repeat) -> Bool {
+  every start in repeat.starts {
+    source.is_run(start, repeat.length)
+      and @is_free(start, repeat.length)
+      and source.entries[start].wording == wording
+  }
+}
+
+spec fn Search.can_step_to(self, source: Corpus, next: Int) -> Bool {
+  0 <= next < source.entries.size and source.entries[next].gap is not none and @is_free(next, 1)
+}
+
+spec fn Search.fits(self, source: Corpus) -> Bool {
+  @is_taken.size == source.entries.size and @reach.size == source.entries.size
+}
+
+// Says whether a run that was measured from `from` may go on into the block at `to`.
+spec fn Search.runs_into(self, source: Corpus, from: Int, to: Int) -> Bool {
+  source.is_run(from, to - from + 1)
+    and @is_free(from, to - from)
+    and from < @reach.size
+    and from + @reach[from] > to
+}
+
+// Says whether `affected` has the wording of each run that starts in this copy or goes on into it.
+spec fn Search.notices(self, source: Corpus, affected: Set<Size>, start: Int, length: Int) -> Bool {
+  every at, entry in source.entries {
+    if start <= at < start + length or (at < start and @runs_into(source, at, start)) {
+      affected.has(entry.wording)
+    }
+  }
+}
+
+// Says whether the only change since `before` is that this passage's blocks are taken.
+spec fn Search.took(self, before: Search, passage: Passage) -> Bool {
+  identical(self, Search { ..before, is_taken: @is_taken })
+    and @is_taken.size == before.is_taken.size
+    and every at, was_taken in before.is_taken {
+      @is_taken[at]
+        == (was_taken or any start in passage.starts { start <= at < start + passage.length })
+    }
+}
+
+proof fn free_is_apart_from_taken(search: Search, taken: Passage, free: Passage) {
+  require taken.length > 0 and free.length > 0 and search.has_taken(taken)
+  require every start in free.starts { search.is_free(start, free.length) }
+  claim are_apart(taken, free)
+
+  prove every a in taken.starts {
+    every b in free.starts { a + taken.length <= b or b + free.length <= a }
+  } by {
+    prove search.is_taken[a] and not search.is_taken[b]
+  }
+}
+
+proof fn unaffected_stays_current(
+  before: Search,
+  after: Search,
+  source: Corpus,
+  passage: Passage,
+  affected: Set<Size>,
+  wording: Size,
+  best: Candidate?,
+) {
+  require after.took(before, passage) and before.is_current(source, wording, best)
+  require every start in passage.starts { before.notices(source, affected, start, passage.length) }
+  claim affected.has(wording) or after.is_current(source, wording, best)
+
+  if not affected.has(wording) and best is some(candidate) {
+    length = candidate.passage.length
+    prove every own in candidate.passage.starts { after.is_free(own, length) } by {
+      prove every start in passage.starts {
+        own + length <= start or start + passage.length <= own
+      } by {
+        prove if own < start < own + length { before.runs_into(source, own, start) }
+      }
+    }
+  }
+}
