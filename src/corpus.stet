@@ -148,8 +148,20 @@ pub spec fn Corpus.is_run(self, start: Int, length: Int) -> Bool {
     and every at in start + 1..start + length { @entries[at].gap is not none }
 }
 
+pub spec fn Corpus.has_copies(self, passage: Passage) -> Bool {
+  passage.starts.size >= 2 and every start in passage.starts { @is_run(start, passage.length) }
+}
+
 // Returns where a run of blocks starts and ends in its manual's text.
 pub fn Corpus.span(self, start: Size, length: Size) -> (Size, Size) {
+  claim if @is_run(start, length) {
+    markup.is_whole_span(@manuals[@entries[start].manual].text, result.0, result.1)
+  }
+
+  prove if @is_run(start, length) {
+    every at in start..start + length { @entries[at].manual == @entries[start].manual }
+  }
+
   (@entries[start].block.start, @entries[start + length - 1].block.end)
 }
 

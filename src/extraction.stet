@@ -7,7 +7,21 @@ import ./search
 
 pub data Extraction { library: Library, shared: List<Fragment> }
 
+// Says whether every fragment, and every place where one was taken out, is whole blocks.
+pub spec fn cuts_no_block(library: Library, originals: [Document]) -> Bool {
+  library.manuals.size == originals.size
+    and (every at, original in originals {
+      rewrite.keeps_blocks_whole(original.text, library.manuals[at].text)
+    })
+    and every _, file in library.files { rewrite.is_cut_whole(originals, file) }
+}
+
 pub fn extract(source: Corpus, min_saving: Int) -> Extraction {
+  claim cuts_no_block(result.library, source.manuals)
+  claim every i, later in result.shared {
+    every earlier in result.shared[..i] { search.are_apart(earlier.passage, later.passage) }
+  }
+
   shared = rewrite.make_fragments(source, search.choose(source, min_saving))
   library = Library {
     manuals: rewrite.with_references(source, shared),

@@ -41,6 +41,11 @@ fn extract(manuals: Path, out: Path, options: Options) {
     last folders.read_manuals returned found and extraction.expands_to(files, found.documents)
   }
 
+  // The library that they're made from cuts no list item or box of those manuals.
+  claim before extraction.checked_files(library, _, _) {
+    last folders.read_manuals returned found and extraction.cuts_no_block(library, found.documents)
+  }
+
   claim before folders.save_documents(folder, _) { io.is_within(folder, manuals) returned false }
   claim folders.save_documents.calls.size <= 1
 

@@ -23,7 +23,7 @@ spec fn is_letter(c: u8) -> Bool { c is 'a'..='z' | 'A'..='Z' }
 spec fn is_in_name(c: u8) -> Bool { is_letter(c) or c is '0'..='9' | '_' | '-' }
 
 // Says whether this is one pair of double braces and what they hold, all on one line.
-spec fn is_braced(written: [u8]) -> Bool {
+pub spec fn is_braced(written: [u8]) -> Bool {
   written.size > 4
     and is_doubled(written, 0, '{')
     and is_doubled(written, written.size - 2, '}')

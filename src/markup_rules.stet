@@ -183,3 +183,9 @@ pub spec fn is_whole(text: [u8], block: Block) -> Bool {
       and block.end == rows[block.last_line - 1].line.end
   }
 }
+
+// Says whether `text[start..end]` begins where a whole block does, and ends where one does.
+pub spec fn is_whole_span(text: [u8], start: Int, end: Int) -> Bool {
+  (any first: Block { is_whole(text, first) and first.start == start })
+    and any last: Block { is_whole(text, last) and last.end == end }
+}

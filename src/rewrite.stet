@@ -1,7 +1,9 @@
 // Turns the chosen passages into fragments, and replaces their copies with references.
 import ./corpus { Corpus, Document, Passage }
+import ./edits { Edit }
 import ./fragments
 import ./marks
+import ./markup
 import ./parameters
 
 // `references` has a line for each copy of the passage.
@@ -9,14 +11,54 @@ pub data Fragment { name: Text, passage: Passage, file: Text, references: List<T
 
 pub const name_digits = 4
 
+// Says whether a fragment's file holds whole blocks of a manual, with nothing changed but marks.
+pub spec fn is_cut_whole(manuals: [Document], file: [u8]) -> Bool {
+  any manual in manuals {
+    any start: Size, end: Size {
+      start <= end <= manual.text.size
+        and markup.is_whole_span(manual.text, start, end)
+        and holds(file, manual.text.bytes[start..end])
+    }
+  }
+}
+
+spec fn holds(file: [u8], passage: [u8]) -> Bool {
+  any changes: List<Edit>, body: Text {
+    edits.turn(changes, passage, body)
+      and (every change in changes { is_at_mark(passage, change) })
+      and (file == body.bytes + "\n" or file == body.bytes + "\r\n")
+  }
+}
+
+spec fn is_at_mark(text: [u8], change: Edit) -> Bool {
+  change.end <= text.size and marks.is_braced(text[change.start..change.end])
+}
+
+// Says whether a manual was changed only by replacing runs of whole blocks.
+pub spec fn keeps_blocks_whole(original: [u8], rewritten: [u8]) -> Bool {
+  any cuts: List<Edit> {
+    edits.turn(cuts, original, rewritten)
+      and every cut in cuts { markup.is_whole_span(original, cut.start, cut.end) }
+  }
+}
+
 // Fragments are numbered from 1, in the order of the passages.
 pub fn make_fragments(source: Corpus, passages: [Passage]) -> List<Fragment> {
+  proved require every passage in passages { source.has_copies(passage) }
+  claim result.size == passages.size
+  claim every at, fragment in result {
+    fragment.passage == passages[at] and is_cut_whole(source.manuals, fragment.file)
+  }
+
   List.filled_by(passages.size, at => {
     make_fragment(source, passages[at], (at + 1).zero_pad(name_digits))
   })
 }
 
 fn make_fragment(source: Corpus, passage: Passage, name: Str) -> Fragment {
+  proved require source.has_copies(passage)
+  claim result.passage == passage and is_cut_whole(source.manuals, result.file)
+
   text = source.text_of(passage.starts[0], passage.length)
   found = marks.find_all(text) catch _ { panic("the corpus has no unclosed values") }
   copies = passage.starts.map(start => {
@@ -24,41 +66,61 @@ fn make_fragment(source: Corpus, passage: Passage, name: Str) -> Fragment {
   })
 
   binding = parameters.bind(List.filled_by(found.size, place => copies.map(ids => ids[place])))
-  var labels = List<Text>(), numbering = fragments.Labels {}
-  body = marks.replace(text, found, (place, mark) => {
-    parameter = binding.sources[place] else return text[mark.start..mark.end]
+  var changes = List<Edit>(), labels = List<Text>(), numbering = fragments.Labels {}
+  for place, mark in found {
+    invariant every change in changes { is_at_mark(text, change) }
+
+    parameter = binding.sources[place] else continue
     if parameter == labels.size { labels.push(numbering.next(mark.label)) }
-    marks.parameter(labels[parameter])
-  })
+    changes.push(Edit {
+      start: mark.start,
+      end: mark.end,
+      text: marks.parameter(labels[parameter]),
+    })
+  }
 
   references = List.filled_by(copies.size, at => {
     fragments.reference(name, binding.parameters.map(column => source.values[column[at]].text[..]))
   })
 
-  Fragment { name, passage, file: fragments.file_of(body), references }
+  file = fragments.file_of(edits.apply(text, changes))
+  prove holds(file, text)
+  Fragment { name, passage, file, references }
 }
 
 // Returns every manual, with each copy of a fragment's passage replaced by its reference.
 pub fn with_references(source: Corpus, shared: [Fragment]) -> List<Document> {
-  var replacements = List<(Size, Size, Str)>()
+  proved require every fragment in shared { source.has_copies(fragment.passage) }
+  claim result.size == source.manuals.size
+  claim every at, manual in source.manuals { keeps_blocks_whole(manual.text, result[at].text) }
+
+  var cuts = List.filled(source.manuals.size, List<Edit>())
   for fragment in shared {
-    for at, start in fragment.passage.starts {
-      replacements.push((start, fragment.passage.length, fragment.references[at]))
+    invariant are_whole(source.manuals, cuts)
+
+    for at, first in fragment.passage.starts {
+      invariant are_whole(source.manuals, cuts)
+
+      (start, end) = source.span(first, fragment.passage.length)
+      cuts[source.entries[first].manual].push(Edit { start, end, text: fragment.references[at] })
     }
   }
 
-  replacements.sort_by_int(replacement => replacement.0)
-  var rewritten = source.manuals.map(manual => Document { name: manual.name, text: "" })
-  var done = List.filled(rewritten.size, 0)
-  for (start, length, reference) in replacements {
-    manual = source.entries[start].manual
-    (from, to) = source.span(start, length)
-    rewritten[manual].text.add(source.manuals[manual].text[done[manual]..from])
-    rewritten[manual].text.add(reference)
-    done[manual] = to
+  List.filled_by(cuts.size, at => {
+    manual = source.manuals[at]
+    Document { name: manual.name, text: with_cuts(manual.text, cuts[at]) }
+  })
+}
+
+spec fn are_whole(manuals: [Document], cuts: [List<Edit>]) -> Bool {
+  cuts.size == manuals.size and every at, manual in manuals {
+    every cut in cuts[at] { markup.is_whole_span(manual.text, cut.start, cut.end) }
   }
+}
 
-  for at, manual in source.manuals { rewritten[at].text.add(manual.text[done[at]..]) }
+fn with_cuts(manual: Str, cuts: [Edit]) -> Text {
+  proved require every cut in cuts { markup.is_whole_span(manual, cut.start, cut.end) }
+  claim keeps_blocks_whole(manual, result)
 
-  rewritten
+  edits.apply(manual, cuts.sorted_by(cut => cut.start))
 }

@@ -5,14 +5,12 @@ part of search
 
 // Says whether a passage has at least two copies, each within one manual and clear of the next.
 spec fn is_passage(source: Corpus, passage: Passage) -> Bool {
-  passage.starts.size >= 2
-    and (every start in passage.starts { source.is_run(start, passage.length) })
-    and every i in 1..passage.starts.size {
-      passage.starts[i - 1] + passage.length <= passage.starts[i]
-    }
+  source.has_copies(passage) and every i in 1..passage.starts.size {
+    passage.starts[i - 1] + passage.length <= passage.starts[i]
+  }
 }
 
-spec fn are_apart(one: Passage, other: Passage) -> Bool {
+pub spec fn are_apart(one: Passage, other: Passage) -> Bool {
   every a in one.starts {
     every b in other.starts { a + one.length <= b or b + other.length <= a }
   }
