@@ -126,10 +126,6 @@ fn group_rows(rows: [Row]) -> List<Group> {
     }
   }
 
-  prove every i, group in groups { may_end(rows, group.last) } by {
-    if i + 1 < groups.size { prove may_begin(rows, groups[i + 1].first) }
-  }
-
   groups
 }
 

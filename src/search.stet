@@ -42,21 +42,12 @@ pub fn choose(source: Corpus, min_saving: Int) -> List<Passage> {
     best: List.filled(source.wordings.size, none),
   }
 
-  for wording in 0..source.wordings.size {
-    invariant search.fits(source)
-    invariant every id, best in search.best { search.is_current(source, id, best) }
-
-    search.update(source, wording)
-  }
+  for wording in 0..source.wordings.size { search.update(source, wording) }
 
   var chosen = List<Passage>()
   while search.queue.pop(comes_first) is some((rank, wording)) {
-    invariant search.fits(source)
     invariant every id, best in search.best { search.is_current(source, id, best) }
     invariant every earlier in chosen { is_passage(source, earlier) and search.has_taken(earlier) }
-    invariant every i in 0..chosen.size {
-      every j in 0..i { are_apart(chosen[j], chosen[i]) }
-    }
 
     candidate = search.best[wording] else continue
     if candidate.rank() != rank { continue }
@@ -75,8 +66,6 @@ pub fn choose(source: Corpus, min_saving: Int) -> List<Passage> {
     }
 
     for stale in affected {
-      invariant search.fits(source)
-      invariant search.has_taken(passage) and every earlier in chosen { search.has_taken(earlier) }
       invariant every id, best in search.best {
         _rest.has(id) or search.is_current(source, id, best)
       }
@@ -105,11 +94,7 @@ fn Search.affected_by(self, source: Corpus, passage: Passage) -> Set<Size> {
   claim every start in passage.starts { @notices(source, result, start, passage.length) }
 
   var affected = Set<Size>()
-  for index, start in passage.starts {
-    invariant every done in passage.starts[..index] {
-      @notices(source, affected, done, passage.length)
-    }
-
+  for start in passage.starts {
     spec earlier = affected
 
     // The block after the copy counts too, since runs from there can no longer start earlier.

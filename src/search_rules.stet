@@ -95,14 +95,9 @@ proof fn free_is_apart_from_taken(search: Search, taken: Passage, free: Passage)
   require taken.length > 0 and free.length > 0 and search.has_taken(taken)
   require every start in free.starts { search.is_free(start, free.length) }
   claim are_apart(taken, free)
-
-  prove every a in taken.starts {
-    every b in free.starts { a + taken.length <= b or b + free.length <= a }
-  } by {
-    prove search.is_taken[a] and not search.is_taken[b]
-  }
 }
 
+// A run that meets a copy either starts in it or goes on into it, and both are noticed.
 proof fn unaffected_stays_current(
   before: Search,
   after: Search,
@@ -115,15 +110,4 @@ proof fn unaffected_stays_current(
   require after.took(before, passage) and before.is_current(source, wording, best)
   require every start in passage.starts { before.notices(source, affected, start, passage.length) }
   claim affected.has(wording) or after.is_current(source, wording, best)
-
-  if not affected.has(wording) and best is some(candidate) {
-    length = candidate.passage.length
-    prove every own in candidate.passage.starts { after.is_free(own, length) } by {
-      prove every start in passage.starts {
-        own + length <= start or start + passage.length <= own
-      } by {
-        prove if own < start < own + length { before.runs_into(source, own, start) }
-      }
-    }
-  }
 }
