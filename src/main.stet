@@ -34,6 +34,7 @@ type WriteFailed { folder: Text, reason: Text }
 
 // The only change to the disk is a save of one whole folder.
 claim never uses files except [files.read, folders.save_documents]
+claim never uses folders.save_documents except [extract, expand]
 
 fn extract(manuals: Path, out: Path, options: Options) {
   // The files that are saved have passed the check that they expand to the manuals that were read.
