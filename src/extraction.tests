@@ -86,6 +86,7 @@ test "odd manuals come back exactly, and are refused only for a mistake" (
 }
 
 test "so do odd manuals that are long enough to share a passage" {
+  set_time_limit(120s)
   var rng = random.new(1), accepted = 0
   for _ in 0..2000 {
     var pieces = List.filled_by(rng.below(12), _ => Piece.all[rng.below(Piece.all.size)])
@@ -133,6 +134,7 @@ fn replaced_spans(rewritten: Str, files: Map<Text, Text>) -> List<(Size, Size)> 
 }
 
 test "no fragment begins or ends inside an item or a box" {
+  set_time_limit(120s)
   var references = 0
   for seed in 0..300 {
     drawn = outlines.draw(u64(seed))

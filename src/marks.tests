@@ -32,6 +32,7 @@ fn wording(text: Str) -> Text? {
 }
 
 test "every short text of braces, names and line ends is read as a plain reader reads it" {
+  set_time_limit(120s)
   pieces = [`{{a`, `{`, `}`, `}}`, ":", "#", "2", " ", "\n"]
   var texts: List<Text> = [""]
   for _ in 0..5 {
