@@ -3,6 +3,7 @@
 import ./fragments
 import ./marks
 import ./markup
+import ./parameters
 
 pub data Document { name: Text, text: Text }
 
@@ -168,4 +169,16 @@ pub fn Corpus.span(self, start: Size, length: Size) -> (Size, Size) {
 pub fn Corpus.text_of(self, start: Size, length: Size) -> Str {
   (from, to) = @span(start, length)
   @manuals[@entries[start].manual].text[from..to]
+}
+
+// Returns, for each marked value of a passage, the ids of what its copies have there.
+pub fn Corpus.columns(self, passage: Passage) -> List<parameters.Column> {
+  var columns = List<parameters.Column>()
+  for offset in 0..passage.length {
+    for place in 0..@entries[passage.starts[0] + offset].values.size {
+      columns.push(passage.starts.map(start => @entries[start + offset].values[place]))
+    }
+  }
+
+  columns
 }

@@ -61,11 +61,7 @@ fn make_fragment(source: Corpus, passage: Passage, name: Str) -> Fragment {
 
   text = source.text_of(passage.starts[0], passage.length)
   found = marks.find_all(text) catch _ { panic("the corpus has no unclosed values") }
-  copies = passage.starts.map(start => {
-    source.entries[start..start + passage.length].flat_map(entry => entry.values)
-  })
-
-  binding = parameters.bind(List.filled_by(found.size, place => copies.map(ids => ids[place])))
+  binding = parameters.bind(source.columns(passage))
   var changes = List<Edit>(), labels = List<Text>(), numbering = fragments.Labels {}
   for place, mark in found {
     invariant every change in changes { is_at_mark(text, change) }
@@ -79,7 +75,7 @@ fn make_fragment(source: Corpus, passage: Passage, name: Str) -> Fragment {
     })
   }
 
-  references = List.filled_by(copies.size, at => {
+  references = List.filled_by(passage.starts.size, at => {
     fragments.reference(name, binding.parameters.map(column => source.values[column[at]].text[..]))
   })
 

@@ -8,12 +8,14 @@ pub fn manuals(texts: [Str]) -> List<Document> {
 }
 
 // Few kinds of block, so that generated manuals repeat each other. An @ stands for a block's first
-// value, and a % for its second. The `parts` block costs more than it saves when its values differ.
+// value, and a % for its second. The `parts` block costs more than it saves when its values differ,
+// and `title` saves something only when they don't.
 pub table Kind | pattern: Str {
   warning      | "::: warning\nIsolate the drive.\n\nLock it.\n:::"
   step         | `- Check the brake of the {{model:@}}.`
   short        | "# Go"
   parts        | `- {{part:@}}{{drawing:%}}`
+  title        | `# {{model:@}}/{{model:%}}`
   swap         | `- Swap the {{model:@}} for the {{model:%}}.`
 }
 

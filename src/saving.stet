@@ -3,7 +3,7 @@
 //
 // The count leaves out the few bytes that depend on how things get numbered or on what comes last:
 // the "#2" in a label, the fifth digit of a fragment's name, and the CR that may end its file.
-import ./corpus { Corpus }
+import ./corpus { Corpus, Passage }
 import ./fragments
 import ./parameters
 import ./rewrite
@@ -63,4 +63,18 @@ fn Meter.add_block(edit self, source: Corpus) {
 pub fn always_gains(source: Corpus, entry: corpus.Entry, gap: corpus.Gap) -> Bool {
   entry.wording_size + gap.size
     > entry.values.sum(id => source.values[id].name.size + braces_size + 2)
+}
+
+// Says whether a run's wording is no longer than a reference, with a space for each value. Such a
+// run can only save anything by its values.
+pub fn is_slight(source: Corpus, start: Size, length: Size) -> Bool {
+  run = source.entries[start..start + length]
+  size = run.sum(entry => entry.wording_size) + run[1..].sum(entry => entry.gap?.size else 0)
+  size <= reference_size + run.sum(entry => entry.values.size)
+}
+
+// Says whether each value needs a parameter of its own. If so, it still does with more copies.
+pub fn passes_every_value(source: Corpus, passage: Passage) -> Bool {
+  columns = source.columns(passage)
+  parameters.bind(columns).parameters.size == columns.size
 }

@@ -3,6 +3,7 @@
 part search_rules
 
 import ./corpus { Corpus, Passage }
+import ./openings { Opening, Openings }
 import ./saving { Meter }
 
 data Candidate { passage: Passage, saving: Int }
@@ -15,11 +16,12 @@ type Rank = (Int, Int, Int)
 
 fn Candidate.rank(self) -> Rank { (@saving, -@passage.starts[0], @passage.length) }
 
-// `best` has the best passage that begins with each wording, and `queue` their ranks, along with
-// some that are out of date. `reach` has, for each position, the length of the longest run that
-// was measured from there.
+// `best` has the best passage of each opening, and `queue` their ranks, along with some that are
+// out of date. `reach` has, for each position, the length of the longest run that was measured from
+// there.
 type Search {
   min_saving: Int,
+  openings: Openings,
   is_taken: List<Bool>,
   reach: List<Size>,
   best: List<Candidate?>,
@@ -35,21 +37,24 @@ pub fn choose(source: Corpus, min_saving: Int) -> List<Passage> {
     every j in 0..i { are_apart(result[j], result[i]) }
   }
 
+  found = openings.find(source)
+  count = found.all.size
   var search = Search {
     min_saving,
+    openings: found,
     is_taken: List.filled(source.entries.size, false),
     reach: List.filled(source.entries.size, 0),
-    best: List.filled(source.wordings.size, none),
+    best: List.filled(count, none),
   }
 
-  for wording in 0..source.wordings.size { search.update(source, wording) }
+  for id in 0..count { search.update(source, id) }
 
   var chosen = List<Passage>()
-  while search.queue.pop(comes_first) is some((rank, wording)) {
+  while search.queue.pop(comes_first) is some((rank, opening)) {
     invariant every id, best in search.best { search.is_current(source, id, best) }
     invariant every earlier in chosen { is_passage(source, earlier) and search.has_taken(earlier) }
 
-    candidate = search.best[wording] else continue
+    candidate = search.best[opening] else continue
     if candidate.rank() != rank { continue }
     passage = candidate.passage
     affected = search.affected_by(source, passage)
@@ -88,68 +93,98 @@ fn Search.take_copies(edit self, passage: Passage) {
   }
 }
 
-// Returns the wordings whose best passage may change when this one is taken. A saving can rise as
+// Returns the openings whose best passage may change when this one is taken. A saving can rise as
 // well as fall, as when the one copy that made a value into a parameter goes.
 fn Search.affected_by(self, source: Corpus, passage: Passage) -> Set<Size> {
   claim every start in passage.starts { @notices(source, result, start, passage.length) }
 
-  var affected = Set<Size>()
+  var affected = Set<Size>(), previous = 0
   for start in passage.starts {
+    invariant @notices(source, affected, previous, 0)
+
     spec earlier = affected
 
     // The block after the copy counts too, since runs from there can no longer start earlier.
     end = start + passage.length
     for at in start..end {
-      invariant every wording in earlier { affected.has(wording) }
+      invariant every id in earlier { affected.has(id) }
       invariant every done in start..at {
-        done < source.entries.size and affected.has(source.entries[done].wording)
+        done < @openings.at.size and every id in @openings.at[done] { affected.has(id) }
       }
 
-      affected.add(source.entries[at].wording)
+      affected.extend(@openings.at[at])
     }
 
-    if @step_to(source, end) is some((_, wording)) { affected.add(wording) }
+    if @step_to(source, end) is not none { affected.extend(@openings.at[end]) }
 
+    // A run from before the previous copy was noticed where it went into that one.
     spec inside = affected
     var at = start
-    while source.entries[at].gap is not none and not @is_taken[at - 1] {
-      invariant at <= start and every wording in inside { affected.has(wording) }
+    while at != previous and source.entries[at].gap is not none and not @is_taken[at - 1] {
+      invariant at <= start and every id in inside { affected.has(id) }
       invariant every done in at..start {
-        if @runs_into(source, done, start) { affected.has(source.entries[done].wording) }
+        every id in @openings.at[done] {
+          if @runs_into(source, id, done, start) { affected.has(id) }
+        }
       }
 
       at -= 1
-      if at + @reach[at] > start { affected.add(source.entries[at].wording) }
+      @add_reaching(edit affected, at, start)
     }
+
+    previous = start
   }
 
   affected
 }
 
-// Finds the best passage that begins with this wording. Every length is measured, since a block
-// with many parameters can cost more than it saves.
-fn Search.update(edit self, source: Corpus, wording: Size) {
-  proved require @fits(source)
-  claim @is_taken == old @is_taken and @min_saving == old @min_saving
-  claim wording < @best.size and @is_current(source, wording, @best[wording])
-  claim @best == (old @best).with_item_at(wording, @best[wording])
-  claim @fits(source)
-  claim every at, entry in source.entries {
-    if entry.wording != wording { @reach[at] == (old @reach)[at] }
+// Adds the openings at `from` whose runs were measured as far as the block at `to`.
+fn Search.add_reaching(self, edit affected: Set<Size>, from: Size, to: Size) {
+  claim every id in old affected { affected.has(id) }
+  claim every id in @openings.at[from] {
+    if @reaches(id, from, to) { affected.has(id) }
   }
 
-  starts = source.wordings[wording].positions.filter(at => not @is_taken[at])
-  for start in starts { @reach[start] = 0 }
+  for id in @openings.at[from] {
+    if from + max(@openings.all[id].length, @reach[from]) > to { affected.add(id) }
+  }
+}
 
-  var pending: List<Repeat> = [Repeat { starts, length: 1 }]
+// Finds the best passage of this opening. Every length is measured, since a block with many
+// parameters can cost more than it saves.
+fn Search.update(edit self, source: Corpus, id: Size) {
+  proved require @fits(source)
+  claim @is_taken == old @is_taken and @min_saving == old @min_saving
+  claim id < @best.size and @is_current(source, id, @best[id])
+  claim @best == (old @best).with_item_at(id, @best[id])
+  claim @fits(source) and identical(@openings, old @openings)
+  claim every at, ids in @openings.at {
+    if ids.last() != id { @reach[at] == (old @reach)[at] }
+  }
+
+  opening = @openings.all[id]
+  if opening.is_slight and @is_too_varied(source, opening) {
+    @best[id] = none
+    return
+  }
+
+  whole = @free_runs(source, opening.positions, opening.length)
+  if not opening.is_slight {
+    for start in whole.starts { @reach[start] = 0 }
+  }
+
+  var pending: List<Repeat> = [whole]
   var best: Candidate? = none, meter = Meter()
   while pending.pop() is some(repeat) {
-    invariant @fits(source) and @is_current(source, wording, best)
-    invariant every waiting in pending { @is_repeat(source, wording, waiting) }
+    invariant @fits(source) and @is_current(source, id, best)
+    invariant every at, ids in @openings.at {
+      if ids.last() != id { @reach[at] == (old @reach)[at] }
+    }
+
+    invariant every waiting in pending { @is_repeat(source, opening, waiting) }
 
     passage = Passage { starts: without_overlaps(repeat), length: repeat.length }
     if passage.starts.size < 2 or @is_better_from_earlier(source, repeat) { continue }
-    @note_reach(repeat)
 
     saved = meter.measure(source, passage.starts, passage.length)
     candidate = Candidate { passage, saving: saved }
@@ -157,11 +192,50 @@ fn Search.update(edit self, source: Corpus, wording: Size) {
       best = candidate
     }
 
+    if opening.is_slight { continue }
+    @note_reach(repeat)
     pending.append(@lengthen(source, repeat))
   }
 
-  if best is some(found) { @queue.push((found.rank(), wording), comes_first) }
-  @best[wording] = best
+  if best is some(found) { @queue.push((found.rank(), id), comes_first) }
+  @best[id] = best
+}
+
+// Returns the runs of this length that are free, of those that start at these positions.
+fn Search.free_runs(self, source: Corpus, positions: [Size], length: Size) -> Repeat {
+  starts = positions.filter(start => @has_room(source, start, length))
+  Repeat { starts, length }
+}
+
+fn Search.has_room(self, source: Corpus, start: Size, length: Size) -> Bool {
+  claim if result and length > 0 and @fits(source) {
+    source.is_run(start, length) and @is_free(start, length)
+  }
+
+  if @is_taken[start] { return false }
+  for next in start + 1..start + length {
+    invariant if @fits(source) {
+      source.is_run(start, next - start) and @is_free(start, next - start)
+    }
+
+    if @step_to(source, next) is none { return false }
+  }
+
+  true
+}
+
+// Says whether a slight opening's copies differ in all their values, so that it can't save
+// anything. There may be very many, and the first few are usually enough to tell.
+fn Search.is_too_varied(self, source: Corpus, opening: Opening) -> Bool {
+  var count = 2
+  while count < opening.positions.size {
+    sample = @free_runs(source, opening.positions[..count], opening.length)
+    passage = Passage { starts: without_overlaps(sample), length: opening.length }
+    if passage.starts.size >= 2 and saving.passes_every_value(source, passage) { return true }
+    count *= 2
+  }
+
+  false
 }
 
 fn Search.note_reach(edit self, repeat: Repeat) {

@@ -1,7 +1,7 @@
 part of search
 
 // The terms and lemmas for the proof that no block goes into two fragments. The search keeps a best
-// candidate for each wording, so the proof shows that none is kept once one of its blocks is taken.
+// candidate for each opening, so the proof shows that none is kept once one of its blocks is taken.
 
 // Says whether a passage has at least two copies, each within one manual and clear of the next.
 spec fn is_passage(source: Corpus, passage: Passage) -> Bool {
@@ -29,30 +29,33 @@ spec fn Search.has_taken(self, passage: Passage) -> Bool {
   }
 }
 
-// Says whether a run is free, begins with this wording and is within the reach of its start.
-spec fn Search.watches(self, source: Corpus, wording: Int, start: Int, length: Int) -> Bool {
+// Says whether a run is free, has this opening and is no longer than was measured. Only the
+// last opening at a position relies on its reach, since that's the one that resets it.
+spec fn Search.watches(self, source: Corpus, id: Int, start: Int, length: Int) -> Bool {
   source.is_run(start, length)
     and @is_free(start, length)
-    and source.entries[start].wording == wording
-    and start < @reach.size
-    and length <= @reach[start]
+    and @fits(source)
+    and 0 <= id < @openings.all.size
+    and @openings.at[start].has(id)
+    and (length <= @openings.all[id].length
+      or (@openings.at[start].last() == id and length <= @reach[start]))
 }
 
 // Says whether a candidate could be taken now, and would be looked at again if that changed.
-spec fn Search.is_current(self, source: Corpus, wording: Int, best: Candidate?) -> Bool {
+spec fn Search.is_current(self, source: Corpus, id: Int, best: Candidate?) -> Bool {
   best is not some(candidate)
     or (is_passage(source, candidate.passage)
       and candidate.saving >= @min_saving
       and every start in candidate.passage.starts {
-        @watches(source, wording, start, candidate.passage.length)
+        @watches(source, id, start, candidate.passage.length)
       })
 }
 
-spec fn Search.is_repeat(self, source: Corpus, wording: Int, repeat: Repeat) -> Bool {
-  every start in repeat.starts {
+spec fn Search.is_repeat(self, source: Corpus, opening: Opening, repeat: Repeat) -> Bool {
+  (repeat.length == opening.length or not opening.is_slight) and every start in repeat.starts {
     source.is_run(start, repeat.length)
       and @is_free(start, repeat.length)
-      and source.entries[start].wording == wording
+      and opening.positions.has(start)
   }
 }
 
@@ -61,22 +64,27 @@ spec fn Search.can_step_to(self, source: Corpus, next: Int) -> Bool {
 }
 
 spec fn Search.fits(self, source: Corpus) -> Bool {
-  @is_taken.size == source.entries.size and @reach.size == source.entries.size
+  @is_taken.size == @reach.size == @openings.at.size == source.entries.size
 }
 
-// Says whether a run that was measured from `from` may go on into the block at `to`.
-spec fn Search.runs_into(self, source: Corpus, from: Int, to: Int) -> Bool {
-  source.is_run(from, to - from + 1)
-    and @is_free(from, to - from)
-    and from < @reach.size
-    and from + @reach[from] > to
+// Says whether a run of this opening that starts at `from` may go on into the block at `to`.
+spec fn Search.runs_into(self, source: Corpus, id: Int, from: Int, to: Int) -> Bool {
+  source.is_run(from, to - from + 1) and @is_free(from, to - from) and @reaches(id, from, to)
 }
 
-// Says whether `affected` has the wording of each run that starts in this copy or goes on into it.
+spec fn Search.reaches(self, id: Int, from: Int, to: Int) -> Bool {
+  0 <= from < @reach.size
+    and 0 <= id < @openings.all.size
+    and from + max(@openings.all[id].length, @reach[from]) > to
+}
+
+// Says whether `affected` has the opening of each run that starts in this copy or goes on into it.
 spec fn Search.notices(self, source: Corpus, affected: Set<Size>, start: Int, length: Int) -> Bool {
-  every at, entry in source.entries {
-    if start <= at < start + length or (at < start and @runs_into(source, at, start)) {
-      affected.has(entry.wording)
+  every at, ids in @openings.at {
+    every id in ids {
+      if start <= at < start + length or (at < start and @runs_into(source, id, at, start)) {
+        affected.has(id)
+      }
     }
   }
 }
@@ -104,10 +112,10 @@ proof fn unaffected_stays_current(
   source: Corpus,
   passage: Passage,
   affected: Set<Size>,
-  wording: Size,
+  id: Size,
   best: Candidate?,
 ) {
-  require after.took(before, passage) and before.is_current(source, wording, best)
+  require after.took(before, passage) and before.is_current(source, id, best)
   require every start in passage.starts { before.notices(source, affected, start, passage.length) }
-  claim affected.has(wording) or after.is_current(source, wording, best)
+  claim affected.has(id) or after.is_current(source, id, best)
 }
