@@ -131,6 +131,16 @@ test "manuals that share too little come through unchanged" with scenarios {
   })
 }
 
+test "a fragment that's saved with a byte-order mark expands as it did before" with scenarios {
+  with_tool(() => {
+    expect run_command("extract in out").exit_code == 0
+    fragment = read_file("out/fragments/0001.md") else panic("there's no fragment")
+    write_file("out/fragments/0001.md", "\u{feff}{fragment}")
+    expect run_command("expand out back").exit_code == 0
+    expect read_file("back/ex-200.md") == small
+  })
+}
+
 test "a mistake in a manual is reported with its line, and nothing is written" with scenarios {
   with_tool(() => {
     write_file("in/zz.md", "Text\n::: warning\n")
