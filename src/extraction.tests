@@ -97,6 +97,21 @@ test "so do odd manuals that are long enough to share a passage" {
   expect 1000 < accepted < 1900
 }
 
+// Returns the same lines as another editor might save them.
+fn saved_again(file: Str, mark: Str, ending: Str) -> Text {
+  "{mark}{file.strip_suffix("\r\n") else file.trim_suffix("\n")}{ending}"
+}
+
+test "how an editor begins and ends a fragment's file changes no manual" (seed: u64) {
+  (mark, ending) = (each("", "\u{feff}"), each("", "\n", "\r\n"))
+  drawn = outlines.draw(seed)
+  documents = manuals(drawn.map(outline => outline.text[..]))
+  var library = extract(corpus.read(documents), 1).library
+  library.files =
+    Map.of_pairs(library.files.map((name, file) => (name, saved_again(file, mark, ending))))
+  expect expand(library) == documents
+}
+
 fn files_named(manual: Str, fragment: Str) -> List<Document> {
   [Document { name: manual, text: "@fragment 1\n" }, Document { name: fragment, text: "a\n" }]
 }

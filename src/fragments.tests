@@ -4,6 +4,7 @@ fn expanded(manual: Str) -> Text {
     ("bolts", `{{nm}} then {{nm#2}} on {{model}} at {{volts:24}}, and {{nm}} again.` + "\n"),
     ("open", `{{nm:4`),
     ("nested", "a\n@fragment plain\n"),
+    ("marked", "\u{feff}@fragment plain\n"),
   ]))
 }
 
@@ -34,12 +35,13 @@ test refusal {
   "gone"                       => :unknown_fragment("gone")
   "open"                       => :bad_fragment("open")
   "nested"                     => :nested_reference("nested")
+  "marked"                     => :nested_reference("marked")
   `bolts {{nm:4}} {{model:A}}` => :missing_value("bolts", "nm#2")
   `plain {{nm:4}}`             => :unused_value("plain", "nm")
 }
 
-test "a fragment's file gives back its passage, however that ends" (start: Text) {
-  body = start + each("", "\r", "\n", "\r\n")
+test "a fragment's file gives back its passage, however that begins and ends" (middle: Text) {
+  body = each("", "\u{feff}") + middle + each("", "\r", "\n", "\r\n")
   expect body_of(file_of(body)) == body
 }
 
