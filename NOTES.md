@@ -17,7 +17,8 @@
 
 ## Other rules
 - A saving is the bytes of the copies, less those of the fragment and the references. The choice
-  doesn't count a label's `#2`, a name's fifth digit or a fragment's final CR, but the reports do.
+  doesn't count a label's `#2`, a name's fifth digit, or a fragment's byte-order mark or final CR,
+  but the reports do.
 - Of two passages that save the same, the one that starts first wins, and then the longer one.
   Manuals are in order of their names.
 - A fragment replaces every copy that's still free, in the same manual too. Where copies overlap,
@@ -36,4 +37,5 @@
 - Hidden files and folders are ignored. Other files that aren't manuals are skipped with a warning,
   and aren't copied. A manual that's a link is an error.
 - `expand` refuses a reference with a missing or an unused value. A fragment may be renamed with
-  letters, digits, `_` and `-`. Its file's last line ending isn't part of the passage.
+  letters, digits, `_` and `-`. Its file's byte-order mark and last line ending aren't part of the
+  passage.

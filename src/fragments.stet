@@ -5,7 +5,7 @@
 // second.
 import ./edits { Edit }
 import ./marks
-import ./markup
+import ./markup { byte_order_mark }
 
 pub const keyword = "@fragment "
 
@@ -49,15 +49,31 @@ pub fn reference(name: Str, values: [Str]) -> Text {
 }
 
 // A fragment's file ends with one line ending that isn't part of the passage. Where the passage
-// itself ends with CR, a bare LF would be read as CR LF.
+// itself ends with CR, a bare LF would be read as CR LF. A byte-order mark isn't part of it either,
+// so a passage that begins with that character gets a second one.
 pub fn file_of(body: Str) -> Text {
-  if body.contains("\r\n") or body.ends_with("\r") { "{body}\r\n" } else { "{body}\n" }
+  claim is_file_of(body, result)
+
+  mark = if body.starts_with(byte_order_mark) { byte_order_mark } else { "" }
+  ending = if body.contains("\r\n") or body.ends_with("\r") { "\r\n" } else { "\n" }
+  "{mark}{body}{ending}"
 }
 
 fn body_of(file: Str) -> Str {
-  claim file == result or file == result + "\n" or file == result + "\r\n"
+  claim is_file_of(result, file)
 
-  file.strip_suffix("\r\n") else file.trim_suffix("\n")
+  text = file.trim_prefix(byte_order_mark)
+  text.strip_suffix("\r\n") else text.trim_suffix("\n")
+}
+
+// Says whether a file is the body, with at most a byte-order mark before it and a line ending
+// after.
+pub spec fn is_file_of(body: [u8], file: [u8]) -> Bool {
+  is_ended(body, file) or (file.starts_with("\u{feff}") and is_ended(body, file[3..]))
+}
+
+spec fn is_ended(body: [u8], text: [u8]) -> Bool {
+  text == body or text == body + "\n" or text == body + "\r\n"
 }
 
 // Returns the number of the first line that's a reference.

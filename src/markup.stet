@@ -37,7 +37,7 @@ data Enclosures { boxes: List<Int> = [], listing: (Fence, Int)? = none }
 
 type Fence = Text where it.size >= 3
 
-const byte_order_mark = "\u{feff}"
+pub const byte_order_mark = "\u{feff}"
 const tab_width = 4
 const digits = ascii_set("0123456789")
 

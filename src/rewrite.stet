@@ -26,7 +26,7 @@ spec fn holds(file: [u8], passage: [u8]) -> Bool {
   any changes: List<Edit>, body: Text {
     edits.turn(changes, passage, body)
       and (every change in changes { is_at_mark(passage, change) })
-      and (file == body.bytes + "\n" or file == body.bytes + "\r\n")
+      and fragments.is_file_of(body, file)
   }
 }
 

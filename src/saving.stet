@@ -2,7 +2,7 @@
 // fragment and the references.
 //
 // The count leaves out the few bytes that depend on how things get numbered or on what comes last:
-// the "#2" in a label, the fifth digit of a fragment's name, and the CR that may end its file.
+// the "#2" in a label, the fifth digit of a fragment's name, and its file's byte-order mark or CR.
 import ./corpus { Corpus, Passage }
 import ./fragments
 import ./parameters
