@@ -131,6 +131,18 @@ test "manuals that share too little come through unchanged" with scenarios {
   })
 }
 
+test "a table of values isn't shared if that would make it longer" with scenarios {
+  scenarios.run(main, autostart: false, () => {
+    for model in [1000, 2000] {
+      rows = List.filled_by(60, row => "| M{row.zero_pad(2)} | \{\{mm:{model + row}}} |\n")
+      write_file("in/{model}.md", rows.join(""))
+    }
+
+    expect run_command("extract in out").exit_code == 0
+    expect read_file("out/fragments.txt") == ""
+  })
+}
+
 test "a fragment that's saved with a byte-order mark expands as it did before" with scenarios {
   with_tool(() => {
     expect run_command("extract in out").exit_code == 0
