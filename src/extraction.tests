@@ -97,6 +97,33 @@ test "so do odd manuals that are long enough to share a passage" {
   expect 1000 < accepted < 1900
 }
 
+// Returns copies of a table, in which some values recur, and a paragraph that may come after it.
+fn drawn_tables(seed: u64) -> List<Document> {
+  var rng = random.new(seed)
+  ending = ["\n", "\r\n"][rng.below(2)]
+  (rows, values) = (1 + rng.below(40), 1 + rng.below(40))
+  lines = List.filled_by(rows, _ => "{"x".repeat(rng.below(12))}|\{\{mm:@{rng.below(values)}}}")
+  text = lines.join(ending) + ending + ending + "Note. ".repeat(rng.below(10))
+  texts = List.filled_by(2 + rng.below(2), at => text.replace("@", "{at}"))
+  manuals(texts.map(each_text => each_text[..]))
+}
+
+// Returns by how many bytes the files shrink, and the number of fragments.
+fn shrinkage(documents: [Document], min_saving: Int) -> (Int, Size) {
+  library = extract(corpus.read(documents), min_saving).library
+  after = layout.files_of(library).sum(file => file.text.size)
+  (documents.sum(manual => manual.text.size) - after, library.files.size)
+}
+
+test "the files shrink by at least the smallest saving for each fragment" (seed: u64) {
+  documents = each(drawn_tables(seed), samples.documents_of(samples.copied_manuals(seed)))
+  best = shrinkage(documents, 1).0
+  for min_saving in [1, max(best, 1), max(best + 1, 1)] {
+    (saved, count) = shrinkage(documents, min_saving)
+    expect saved >= count * min_saving
+  }
+}
+
 // Returns the same lines as another editor might save them.
 fn saved_again(file: Str, mark: Str, ending: Str) -> Text {
   "{mark}{file.strip_suffix("\r\n") else file.trim_suffix("\n")}{ending}"
