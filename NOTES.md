@@ -16,9 +16,9 @@
 6. My files are never changed, and the output appears whole or not at all.
 
 ## Other rules
-- A saving is the bytes of the copies, less those of the fragment and the references. The choice
-  doesn't count a label's `#2`, a name's fifth digit, or a fragment's byte-order mark or final CR,
-  but the reports do.
+- A saving is the bytes of the copies, less those of the fragment and the references. Passages are
+  ranked without counting a label's `#2` after its first use, a name's fifth digit, or a fragment's
+  byte-order mark or final CR. If those take one below `--min-saving`, its blocks stay unshared.
 - Of two passages that save the same, the one that starts first wins, and then the longer one.
   Manuals are in order of their names.
 - A fragment replaces every copy that's still free, in the same manual too. Where copies overlap,

@@ -22,7 +22,20 @@ pub fn extract(source: Corpus, min_saving: Int) -> Extraction {
     every earlier in result.shared[..i] { search.are_apart(earlier.passage, later.passage) }
   }
 
-  shared = rewrite.make_fragments(source, search.choose(source, min_saving))
+  var shared = List<Fragment>()
+  chosen = search.choose(source, min_saving)
+  for at, passage in chosen {
+    invariant every kept in shared { chosen[..at].has(kept.passage) }
+    invariant every i, later in shared {
+      every earlier in shared[..i] { search.are_apart(earlier.passage, later.passage) }
+    }
+
+    fragment = rewrite.make_fragment(source, passage, shared.size + 1)
+
+    // The search doesn't count every byte.
+    if fragment.saving(source) >= min_saving { shared.push(fragment) }
+  }
+
   library = Library {
     manuals: rewrite.with_references(source, shared),
     files: Map.of(shared, fragment => (fragment.name, fragment.file)),

@@ -23,9 +23,7 @@ pub fn summary(source: Corpus, extracted: Extraction, groups: [near.Group]) -> T
 pub fn fragment_uses(source: Corpus, extracted: Extraction) -> Document {
   sections = extracted.shared.map(fragment => {
     passage = fragment.passage
-    saved = passage.starts.sum(start => source.text_of(start, passage.length).size)
-      - fragment.references.sum(reference => reference.size)
-      - fragment.file.size
+    saved = fragment.saving(source)
     blocks = passage.length.with_noun("block", "blocks")
     var text = "Fragment {fragment.name}: {blocks}, saves {saved.with_noun("byte", "bytes")}\n"
     for at, start in passage.starts {

@@ -42,23 +42,11 @@ pub spec fn keeps_blocks_whole(original: [u8], rewritten: [u8]) -> Bool {
   }
 }
 
-// Fragments are numbered from 1, in the order of the passages.
-pub fn make_fragments(source: Corpus, passages: [Passage]) -> List<Fragment> {
-  proved require every passage in passages { source.has_copies(passage) }
-  claim result.size == passages.size
-  claim every at, fragment in result {
-    fragment.passage == passages[at] and is_cut_whole(source.manuals, fragment.file)
-  }
-
-  List.filled_by(passages.size, at => {
-    make_fragment(source, passages[at], (at + 1).zero_pad(name_digits))
-  })
-}
-
-fn make_fragment(source: Corpus, passage: Passage, name: Str) -> Fragment {
+pub fn make_fragment(source: Corpus, passage: Passage, number: Int) -> Fragment {
   proved require source.has_copies(passage)
   claim result.passage == passage and is_cut_whole(source.manuals, result.file)
 
+  name = number.zero_pad(name_digits)
   text = source.text_of(passage.starts[0], passage.length)
   found = marks.find_all(text) catch _ { panic("the corpus has no unclosed values") }
   binding = parameters.bind(source.columns(passage))
@@ -82,6 +70,13 @@ fn make_fragment(source: Corpus, passage: Passage, name: Str) -> Fragment {
   file = fragments.file_of(edits.apply(text, changes))
   prove holds(file, text)
   Fragment { name, passage, file, references }
+}
+
+// Returns the bytes of the copies, less those of the references and the file.
+pub fn Fragment.saving(self, source: Corpus) -> Int {
+  @passage.starts.sum(start => source.text_of(start, @passage.length).size)
+    - @references.sum(reference => reference.size)
+    - @file.size
 }
 
 // Returns every manual, with each copy of a fragment's passage replaced by its reference.

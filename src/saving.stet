@@ -1,8 +1,10 @@
 // Counts the bytes that sharing a passage would save: those of its copies, less those of the
 // fragment and the references.
 //
-// The count leaves out the few bytes that depend on how things get numbered or on what comes last:
-// the "#2" in a label, the fifth digit of a fragment's name, and its file's byte-order mark or CR.
+// The count leaves out the bytes that depend on how things get numbered or on what comes first or
+// last: the "#2" of a label after its first use, the fifth digit of a fragment's name, and its
+// file's byte-order mark or CR. With those, a passage could save more by starting later in a way
+// that `always_gains` can't foresee.
 import ./corpus { Corpus, Passage }
 import ./fragments
 import ./parameters
@@ -18,6 +20,7 @@ pub type Meter {
   length: Size = 0,
   saving: Int = 0,
   passed: Set<parameters.Column> = Set(),
+  labels: fragments.Labels = fragments.Labels {},
 }
 
 pub fn Meter.new() -> Meter { Meter {} }
@@ -45,12 +48,12 @@ fn Meter.add_block(edit self, source: Corpus) {
       continue
     }
 
-    @saving -= value.name.size + braces_size
     if @passed.has(column) {
+      @saving -= value.name.size + braces_size
       @saving += column.sum(each_id => source.values[each_id].text.size)
     } else {
       // The value moves to each reference, with a space before it.
-      @saving -= copies
+      @saving -= @labels.next(value.name).size + braces_size + copies
       @passed.add(column)
     }
   }
@@ -59,10 +62,11 @@ fn Meter.add_block(edit self, source: Corpus) {
 }
 
 // Says whether any passage saves more with this block and gap added, whatever the values are. The
-// worst case is two copies, with a new parameter for each value.
+// worst case is two copies, with a new parameter for each value, numbered as high as any can be.
 pub fn always_gains(source: Corpus, entry: corpus.Entry, gap: corpus.Gap) -> Bool {
+  number_size = "#{source.manuals[entry.manual].text.size}".size
   entry.wording_size + gap.size
-    > entry.values.sum(id => source.values[id].name.size + braces_size + 2)
+    > entry.values.sum(id => source.values[id].name.size + number_size + braces_size + 2)
 }
 
 // Says whether a run's wording is no longer than a reference, with a space for each value. Such a

@@ -30,6 +30,15 @@ test "a passage has to save enough" {
   expect chosen([a, a], 20).is_empty()
 }
 
+test "a passage leaves out a table whose labels would cost more than it saves" {
+  texts = ["1", "2"].map(model => {
+    rows = List.filled_by(60, row => "| M | \{\{mm:{model}{row}}} |\n")
+    "{rows.join("")}\n{a}{b}"
+  })
+
+  expect chosen([texts[0], texts[1]]) == ["2 at [1, 4]"]
+}
+
 // The model tries every run of blocks in every round, and writes each one out to see what it saves.
 data Placed { manual: Int, block: Block, is_free: Bool = true }
 
@@ -48,7 +57,7 @@ fn is_copy(placed: [Placed], first: Int, other: Int, length: Int) -> Bool {
   true
 }
 
-// As NOTES.md says, it leaves out a label's #2 and the CR at the end of the fragment's file.
+// As NOTES.md says, it leaves out a label's #2 after its first use, and the file's final CR.
 fn model_saving(placed: [Placed], passage: Passage) -> Int {
   copies = passage.starts.map(at => placed[at..at + passage.length].map(each_one => each_one.block))
   var fragment = "", passed = Set<List<Text>>()
@@ -60,7 +69,10 @@ fn model_saving(placed: [Placed], passage: Passage) -> Int {
       if not text.contains(mark) { continue }
       values = copies.map(blocks => blocks[offset].filled(mark))
       if values.all(value => value == values[0]) { continue }
-      text = text.replace(mark, mark.cut(':').0 + "}}")
+      name = mark.cut(':').0
+      number = passed.keys().count(other => other[0].starts_with(name)) + 1
+      label = if passed.has(values) or number == 1 { "{name}" } else { "{name}#{number}" }
+      text = text.replace(mark, label + "}}")
       if passed.has(values) { continue }
       passed.add(values)
       for at, value in values { references[at] += " {value}" }
