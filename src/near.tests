@@ -14,6 +14,8 @@ test are_near {
   `Stop the {{model}} now.`, "Stop the EX200 now."  => true
   "no no no no", "no yes yes yes"                   => false
   "请先切断电源", "请先接断电源"                    => true
+  "Schließen Sie die große Tür", "SCHLIESSEN SIE DIE GROSSE TÜR" => true
+  "Tür öffnen", "Tu\u{308}r o\u{308}ffnen"          => true
   "---", "***"                                      => false
 }
 
