@@ -124,7 +124,7 @@ fn number_words(wordings: [Wording]) -> List<Words> {
 // Chinese and Japanese have no spaces, so each wide letter counts as a word.
 fn words_of(text: Str) -> List<Text> {
   var words = List<Text>(), is_in_word = false
-  for c in unicode.fold_simple(text).chars {
+  for c in unicode.name_key(text).chars {
     is_word_part = unicode.is_letter(c) or unicode.is_digit(c)
     is_wide = unicode.char_width(c) == 2
     if is_word_part {
