@@ -98,11 +98,12 @@ spec fn fills(body: [u8], change: Edit) -> Bool {
     and marks.is_value(change.text)
 }
 
-// Says whether an edit replaces a reference with the fragment that it names, filled in.
+// Says whether an edit replaces one line, a reference, with the fragment that it names, filled in.
 spec fn expands(manual: [u8], files: Map<Text, Text>, change: Edit) -> Bool {
-  change.end <= manual.size and any name, file in files {
-    names(manual[change.start..change.end], name) and is_filled_in(body_of(file), change.text)
-  }
+  markup.is_whole_line(manual, markup.Line { start: change.start, end: change.end })
+    and any name, file in files {
+      names(manual[change.start..change.end], name) and is_filled_in(body_of(file), change.text)
+    }
 }
 
 spec fn names(line: [u8], name: [u8]) -> Bool {

@@ -44,6 +44,7 @@ const digits = ascii_set("0123456789")
 // Lines end with LF or CR LF. A byte-order mark isn't part of the first one.
 pub fn lines(text: Str) -> List<Line> {
   claim are_lines(text, result)
+  claim every line in result { is_whole_line(text, line) }
 
   var found = List<Line>()
   var start = if text.starts_with(byte_order_mark) { byte_order_mark.size } else { 0 }

@@ -19,6 +19,12 @@ spec fn is_line(text: [u8], line: Line) -> Bool {
     and (line.end == text.size or text[line.end] == '\n' or appears_at(text, "\r\n", line.end))
 }
 
+// Says whether this is one line of the text, from its beginning to its end.
+pub spec fn is_whole_line(text: [u8], line: Line) -> Bool {
+  is_line(text, line)
+    and (line.start == 0 or text[line.start - 1] == '\n' or text[..line.start] == "\u{feff}")
+}
+
 // Where the next line starts.
 spec fn after(text: [u8], line: Line) -> Int {
   if line.end >= text.size {
