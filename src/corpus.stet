@@ -37,6 +37,7 @@ pub type Corpus {
 }
   claim are_blocks_of(@manuals, @entries)
   claim lists_positions(@wordings, @entries)
+  claim every value in @values { not value.text.has('\n') }
 
 // Each entry is a whole block of its manual, and a gap never leads from one manual to the next.
 spec fn are_blocks_of(manuals: [Document], entries: [Entry]) -> Bool {
@@ -67,10 +68,12 @@ pub fn read(manuals: [Document]) -> Corpus {
   var wording_ids = Map<Text, Size>(), value_ids = Map<Text, Size>(), gap_ids = Map<Text, Size>()
   for index, manual in manuals {
     invariant are_blocks_of(manuals, entries) and lists_positions(wordings, entries)
+    invariant every value in values { not value.text.has('\n') }
 
     var previous_end: Size? = none
     for block in blocks_of(manual) {
       invariant are_blocks_of(manuals, entries) and lists_positions(wordings, entries)
+      invariant every value in values { not value.text.has('\n') }
       invariant previous_end is none or (entries.last() is some(last) and last.manual == index)
 
       text = manual.text[block.start..block.end]
@@ -125,6 +128,10 @@ fn blocks_of(manual: Document) -> List<markup.Block> {
 
 // A parameter is refused too, since a fragment that held it would fill it in.
 fn values_in(manual: Document, block: markup.Block) -> List<marks.Mark> {
+  claim if succeeds {
+    every mark in result { marks.is_mark(manual.text[block.start..block.end], mark) }
+  }
+
   found = marks.find_all(manual.text[block.start..block.end]) catch e {
     fail invalid_at(manual, block.start + e.at, "a marked value isn't closed by }}")
   }

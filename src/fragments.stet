@@ -42,7 +42,14 @@ pub fn Labels.next(edit self, name: Str) -> Text {
   if count == 1 { name } else { "{name}#{count}" }
 }
 
+pub spec fn is_reference_line(text: [u8]) -> Bool {
+  text.starts_with(keyword) and not text.has('\n')
+}
+
 pub fn reference(name: Str, values: [Str]) -> Text {
+  proved require not name.has('\n') and every value in values { not value.has('\n') }
+  claim is_reference_line(result)
+
   var line = "{keyword}{name}"
   for value in values { line.add(" {value}") }
   line

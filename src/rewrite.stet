@@ -34,17 +34,21 @@ spec fn is_at_mark(text: [u8], change: Edit) -> Bool {
   change.end <= text.size and marks.is_braced(text[change.start..change.end])
 }
 
-// Says whether a manual was changed only by replacing runs of whole blocks.
+// Says whether a manual was changed only by replacing runs of whole blocks, each with a reference.
 pub spec fn keeps_blocks_whole(original: [u8], rewritten: [u8]) -> Bool {
   any cuts: List<Edit> {
-    edits.turn(cuts, original, rewritten)
-      and every cut in cuts { markup.is_whole_span(original, cut.start, cut.end) }
+    edits.turn(cuts, original, rewritten) and every cut in cuts { is_whole_cut(original, cut) }
   }
+}
+
+spec fn is_whole_cut(manual: [u8], cut: Edit) -> Bool {
+  markup.is_whole_span(manual, cut.start, cut.end) and fragments.is_reference_line(cut.text)
 }
 
 pub fn make_fragment(source: Corpus, passage: Passage, number: Int) -> Fragment {
   proved require source.has_copies(passage)
   claim result.passage == passage and is_cut_whole(source.manuals, result.file)
+  claim every line in result.references { fragments.is_reference_line(line) }
 
   name = number.zero_pad(name_digits)
   text = source.text_of(passage.starts[0], passage.length)
@@ -82,6 +86,10 @@ pub fn Fragment.saving(self, source: Corpus) -> Int {
 // Returns every manual, with each copy of a fragment's passage replaced by its reference.
 pub fn with_references(source: Corpus, shared: [Fragment]) -> List<Document> {
   proved require every fragment in shared { source.has_copies(fragment.passage) }
+  proved require every fragment in shared {
+    every line in fragment.references { fragments.is_reference_line(line) }
+  }
+
   claim result.size == source.manuals.size
   claim every at, manual in source.manuals { keeps_blocks_whole(manual.text, result[at].text) }
 
@@ -105,12 +113,12 @@ pub fn with_references(source: Corpus, shared: [Fragment]) -> List<Document> {
 
 spec fn are_whole(manuals: [Document], cuts: [List<Edit>]) -> Bool {
   cuts.size == manuals.size and every at, manual in manuals {
-    every cut in cuts[at] { markup.is_whole_span(manual.text, cut.start, cut.end) }
+    every cut in cuts[at] { is_whole_cut(manual.text, cut) }
   }
 }
 
 fn with_cuts(manual: Str, cuts: [Edit]) -> Text {
-  proved require every cut in cuts { markup.is_whole_span(manual, cut.start, cut.end) }
+  proved require every cut in cuts { is_whole_cut(manual, cut) }
   claim keeps_blocks_whole(manual, result)
 
   edits.apply(manual, cuts.sorted_by(cut => cut.start))
