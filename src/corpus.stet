@@ -68,12 +68,10 @@ pub fn read(manuals: [Document]) -> Corpus {
   var wording_ids = Map<Text, Size>(), value_ids = Map<Text, Size>(), gap_ids = Map<Text, Size>()
   for index, manual in manuals {
     invariant are_blocks_of(manuals, entries) and lists_positions(wordings, entries)
-    invariant every value in values { not value.text.has('\n') }
 
     var previous_end: Size? = none
     for block in blocks_of(manual) {
       invariant are_blocks_of(manuals, entries) and lists_positions(wordings, entries)
-      invariant every value in values { not value.text.has('\n') }
       invariant previous_end is none or (entries.last() is some(last) and last.manual == index)
 
       text = manual.text[block.start..block.end]

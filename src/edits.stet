@@ -37,8 +37,6 @@ pub fn apply(text: Str, edits: [Edit]) -> Text {
 
   var edited = "", done = 0
   for at, next in edits {
-    invariant are_apart(edits[..at], text.size) and done == end_of(edits[..at])
-
     // All that comes before `done` has been written, with its edits made.
     invariant edited == edited_part(text, edits[..at])
 

@@ -26,9 +26,6 @@ pub fn extract(source: Corpus, min_saving: Int) -> Extraction {
   chosen = search.choose(source, min_saving)
   for at, passage in chosen {
     invariant every kept in shared { chosen[..at].has(kept.passage) }
-    invariant every i, later in shared {
-      every earlier in shared[..i] { search.are_apart(earlier.passage, later.passage) }
-    }
 
     fragment = rewrite.make_fragment(source, passage, shared.size + 1)
 

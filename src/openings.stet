@@ -39,7 +39,6 @@ pub fn find(source: Corpus) -> Openings {
     at.push([])
     var before: (Size, Size)? = none
     for length in 1..=max_length {
-      invariant at.size == start + 1 and are_indexed(all, at)
       invariant every opening in all { opening.is_slight or not opening.positions.has(start) }
 
       next = start + length

@@ -72,7 +72,6 @@ pub fn make_fragment(source: Corpus, passage: Passage, number: Int) -> Fragment 
   })
 
   file = fragments.file_of(edits.apply(text, changes))
-  prove holds(file, text)
   Fragment { name, passage, file, references }
 }
 

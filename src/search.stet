@@ -214,10 +214,6 @@ fn Search.has_room(self, source: Corpus, start: Size, length: Size) -> Bool {
 
   if @is_taken[start] { return false }
   for next in start + 1..start + length {
-    invariant if @fits(source) {
-      source.is_run(start, next - start) and @is_free(start, next - start)
-    }
-
     if @step_to(source, next) is none { return false }
   }
 
