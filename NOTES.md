@@ -6,8 +6,8 @@
 - **Is a step that's numbered 3 in one manual and 4 in another the same step?** Taken as no, since
   the number is outside the marked values. The same goes for spacing and line endings.
 - **What if a manual already has references?** It's refused, and has to be expanded first.
-- **Should more count as a list item?** `a) …` and `• …` don't. Nor does a marker after a stray
-  byte-order mark, and a no-break space is neither an indent nor a blank line. That's as in
+- **Should more count as a list item?** `a) …` and `• …` don't, and nor does a marker after a
+  stray byte-order mark. A no-break space is neither an indent nor a blank line. That's as in
   Markdown, so a fragment may begin in what a reader sees as such a step. Indenting lettered steps
   under a numbered one keeps them whole.
 - **May a fragment replace only some of the copies?** Taken as no: it replaces every copy that's

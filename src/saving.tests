@@ -6,7 +6,8 @@ type Values = List<(Value, Value)> where 2 <= it.size <= 5
 
 test "the saving is the number of bytes by which the files shrink" (values: Values) {
   texts = values.map(((model, load)) => {
-    "# \{\{model:{model.name}}}\n\n\n- \{\{load:{load.name}}} for \{\{model:{model.name}}}\n- End \{\{load:{model.name}}}\n"
+    "# \{\{model:{model.name}}}\n\n\n- \{\{load:{load.name}}} for \{\{model:{model.name}}}\n"
+      + "- End \{\{load:{model.name}}}\n"
   })
 
   documents = manuals(texts.map(text => text[..]))
