@@ -164,6 +164,33 @@ test "a mistake in a manual is reported with its line, and nothing is written" w
   })
 }
 
+const brake_warning = "::: warning\nIsolate the \{\{model}} before you touch its brake.\n:::\n"
+
+// Expands a library that has a sound manual, a.md and one fragment.
+fn expect_not_expanded(manual: Str, name: Str, fragment: Str, message: Str) {
+  scenarios.run(main, autostart: false, () => {
+    write_file("lib/manuals/0.md", "Sound.\n")
+    write_file("lib/manuals/a.md", manual)
+    write_file("lib/fragments/{name}.md", fragment)
+    expect run_command("expand lib out") == refused(1, message)
+    expect read_file("out/0.md") is none and read_file("out/a.md") is none
+  })
+}
+
+test "expand refuses a stray parameter, by its line in the library" with scenarios {
+  manual = "@fragment 0001 \{\{model:X}}\n\nRestart the \{\{model}}.\n"
+  expect_not_expanded(manual, "0001", brake_warning, `a.md:3: {{model}} has no value`)
+}
+
+test "expand refuses a fragment whose box is left open, by its name" with scenarios {
+  expect_not_expanded(
+    "@fragment brake-warning \{\{model:X}}\n\nOpen the cabinet.\n",
+    "brake-warning",
+    brake_warning.trim_suffix(":::\n"),
+    "a.md:1: fragment brake-warning, line 1: this box is never closed by a line of :::",
+  )
+}
+
 test "folders that can't be used are refused" with scenarios {
   with_tool(() => {
     expect run_command("extract gone out") == refused(2, "gone: no such file or folder")
