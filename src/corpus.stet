@@ -54,6 +54,12 @@ spec fn lists_positions(wordings: [Wording], entries: [Entry]) -> Bool {
   }
 }
 
+// Says whether a manual is fit for a reader, with no unfilled parameter and nothing left open.
+pub spec fn is_finished(text: [u8]) -> Bool {
+  markup.leaves_nothing_open(text)
+    and every at in 0..text.size { not marks.is_parameter_at(text, at) }
+}
+
 // A manual that can't be read.
 pub data Invalid { manual: Text, line: Int, message: Text }
 

@@ -1,4 +1,5 @@
 import random
+import ./markup
 import ./outlines
 import ./plain_marks
 import ./samples { manuals }
@@ -192,4 +193,82 @@ test "no fragment begins or ends inside an item or a box" {
   }
 
   expect references > 1000
+}
+
+// Returns the text with a line added above one of its blocks, and the number of that line.
+fn with_line_added(edit rng: random.Rng, text: Str, added: Str) -> (Text, Int) {
+  blocks = markup.parse(text)
+  block = rng.choice(blocks) else return ("{added}\n{text}", 1)
+  ("{text[..block.start]}{added}\n{text[block.start..]}", block.first_line)
+}
+
+fn refusal(library: Library) -> corpus.Invalid? {
+  _ = expand(library) catch e { return e }
+  none
+}
+
+// No drawn listing has a fence that's long enough to close this one.
+const mistakes: List<Text> = ["::: warning", ":::", "~~~~~~", `Set {{gap}}.`, `Set {{gap:3.`]
+
+fn drawn_library(seed: u64) -> Library {
+  drawn = outlines.draw(seed)
+  documents = manuals(drawn.map(outline => outline.text[..]))
+  extract(corpus.read(documents), 1).library
+}
+
+test "a mistake in a library's manual is refused at its own line" (seed: u64) {
+  var rng = random.new(seed), library = drawn_library(seed)
+  at = rng.below(library.manuals.size)
+  (text, line) = with_line_added(edit rng, library.manuals[at].text, each(mistakes))
+  library.manuals[at].text = text
+  error = refusal(library)
+  expect error?.manual == library.manuals[at].name and error?.line == line
+  expect error is some(e) and not e.message.starts_with("fragment ")
+}
+
+test "a mistake in a fragment is refused by its name, but only if it's used" (seed: u64) {
+  var rng = random.new(seed), library = drawn_library(seed)
+  mistake = each(mistakes)
+  library.files["unused"] = mistake
+  expect refusal(library) is none
+  for name, file in library.files {
+    if name == "unused" { continue }
+    var damaged = copy library
+    damaged.files[name] = with_line_added(edit rng, file, mistake).0
+    expect refusal(damaged) is some(e) and e.message.starts_with("fragment {name}")
+  }
+}
+
+fn is_accepted(text: Str) -> Bool {
+  documents = manuals([text])
+  _ = corpus.read(documents) catch _ { return false }
+  true
+}
+
+// Returns every text of up to `count` of these lines.
+fn texts_of(lines: [Str], count: Size) -> List<Text> {
+  var texts: List<Text> = [""], longest: List<Text> = [""]
+  for _ in 0..count {
+    longest = longest.flat_map(text => lines.map(line => "{text}{line}\n"))
+    texts.extend(longest)
+  }
+
+  texts
+}
+
+test "expand refuses exactly if extract would refuse the whole manual or the fragment" {
+  set_time_limit(120s)
+  lines = ["::: warning", ":::", "```", "```text"]
+  for file in texts_of(lines, 3) {
+    body = file.trim_suffix("\n")
+    for manual in texts_of(["::: warning", ":::", "```", "@fragment 1"], 4) {
+      library = Library { manuals: manuals([manual]), files: Map.of_pairs([("1", file)]) }
+      whole = manual.replace("@fragment 1", body)
+      if is_accepted(whole) and (whole == manual or is_accepted(body)) {
+        expect expand(library) == manuals([whole])
+      } else {
+        expect refusal(library) is some(e) and 1 <= e.line <= manual.count("\n")
+      }
+    }
+  }
 }

@@ -67,6 +67,11 @@ fn extract(manuals: Path, out: Path, options: Options) {
 }
 
 fn expand(library_folder: Path, out: Path) {
+  // However the library has been edited, only finished manuals are saved.
+  claim before folders.save_documents(_, manuals) {
+    every manual in manuals { corpus.is_finished(manual.text) }
+  }
+
   claim before folders.save_documents(folder, _) {
     io.is_within(folder, library_folder) returned false
   }

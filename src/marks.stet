@@ -45,6 +45,22 @@ pub spec fn is_parameter(written: [u8]) -> Bool {
     and every at in 2..written.size - 2 { is_in_name(written[at]) or written[at] == '#' }
 }
 
+// Says whether `{{name}}` or `{{name#2}}` begins at this byte.
+pub spec fn is_parameter_at(text: [u8], start: Int) -> Bool {
+  is_doubled(text, start, '{') and any name_end in start + 3..text.size {
+    is_letter(text[start + 2])
+      and (every at in start + 2..name_end { is_in_name(text[at]) })
+      and (is_doubled(text, name_end, '}') or is_last_number(text, name_end))
+  }
+}
+
+// Says whether `#`, any digits and the closing braces begin at this byte.
+spec fn is_last_number(text: [u8], start: Int) -> Bool {
+  0 <= start < text.size and text[start] == '#' and any end in start + 1..text.size {
+    is_doubled(text, end, '}') and every at in start + 1..end { text[at] is '0'..='9' }
+  }
+}
+
 pub spec fn is_mark(text: [u8], mark: Mark) -> Bool {
   mark.end <= text.size and match mark.kind {
     :value => is_value(text[mark.start..mark.end])

@@ -152,6 +152,12 @@ spec fn are_rows(text: [u8], rows: [Row]) -> Bool {
   }
 }
 
+// Says whether every box and listing in the text is closed.
+pub spec fn leaves_nothing_open(text: [u8]) -> Bool {
+  opaque
+  any rows: List<Row> { are_rows(text, rows) }
+}
+
 // Says whether the list item that begins in row `item`, at any depth, goes on as far as row `at`.
 spec fn item_reaches(rows: [Row], item: Int, at: Int) -> Bool {
   0 <= item <= at < rows.size
