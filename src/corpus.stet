@@ -56,8 +56,7 @@ spec fn lists_positions(wordings: [Wording], entries: [Entry]) -> Bool {
 
 // Says whether a manual is fit for a reader, with no unfilled parameter and nothing left open.
 pub spec fn is_finished(text: [u8]) -> Bool {
-  markup.leaves_nothing_open(text)
-    and every at in 0..text.size { not marks.is_parameter_at(text, at) }
+  markup.leaves_nothing_open(text) and marks.has_no_parameter(text)
 }
 
 // A manual that can't be read.
@@ -81,7 +80,7 @@ pub fn read(manuals: [Document]) -> Corpus {
       invariant previous_end is none or (entries.last() is some(last) and last.manual == index)
 
       text = manual.text[block.start..block.end]
-      found = values_in(manual, block)
+      found = values_in(manual, block.start, block.end)
       wording_text = marks.replace(text, found, (_, mark) => marks.parameter(mark.label))
       wording = id_of(edit wording_ids, wording_text)
       if wording == wordings.size { wordings.push(Wording { text: wording_text, positions: [] }) }
@@ -114,37 +113,59 @@ fn id_of(edit ids: Map<Text, Size>, text: Str) -> Size {
   ids.get_or_insert(text, next)
 }
 
-// A reference that was already there couldn't be told from a new one, so it's refused.
+// Fails if `read` would refuse this manual.
+pub fn check(manual: Document) {
+  claim if succeeds { is_finished(manual.text) }
+
+  refuse_references(manual)
+  check_nesting(manual)
+  _ = values_in(manual, 0, manual.text.size)
+}
+
+pub fn check_nesting(manual: Document) {
+  claim if succeeds { markup.leaves_nothing_open(manual.text) }
+
+  markup.check(manual.text) catch e { fail badly_nested(manual, e) }
+}
+
 fn blocks_of(manual: Document) -> List<markup.Block> {
   claim if succeeds {
     every block in result { markup.is_whole(manual.text, block) }
   }
 
+  refuse_references(manual)
+  markup.parse(manual.text) catch e { fail badly_nested(manual, e) }
+}
+
+// A reference that was already there couldn't be told from a new one.
+fn refuse_references(manual: Document) {
   if fragments.find_reference(manual.text) is some(line) {
     message = "this line already refers to a fragment, so expand the manual first"
     fail Invalid { manual: manual.name, line, message }
   }
-
-  markup.parse(manual.text) catch e {
-    fail Invalid { manual: manual.name, line: e.line, message: e.problem.message }
-  }
 }
 
 // A parameter is refused too, since a fragment that held it would fill it in.
-fn values_in(manual: Document, block: markup.Block) -> List<marks.Mark> {
+fn values_in(manual: Document, start: Size, end: Size) -> List<marks.Mark> {
   claim if succeeds {
-    every mark in result { marks.is_mark(manual.text[block.start..block.end], mark) }
+    every mark in result { marks.is_mark(manual.text[start..end], mark) }
   }
 
-  found = marks.find_all(manual.text[block.start..block.end]) catch e {
-    fail invalid_at(manual, block.start + e.at, "a marked value isn't closed by }}")
+  claim if succeeds { marks.has_no_parameter(manual.text[start..end]) }
+
+  found = marks.find_all(manual.text[start..end]) catch e {
+    fail invalid_at(manual, start + e.at, "a marked value isn't closed by }}")
   }
 
   if found.first_where(mark => mark.kind is :parameter) is some(mark) {
-    fail invalid_at(manual, block.start + mark.start, "{marks.parameter(mark.label)} has no value")
+    fail invalid_at(manual, start + mark.start, "{marks.parameter(mark.label)} has no value")
   }
 
   found
+}
+
+fn badly_nested(manual: Document, mistake: markup.Invalid) -> Invalid {
+  Invalid { manual: manual.name, line: mistake.line, message: mistake.problem.message }
 }
 
 fn invalid_at(manual: Document, offset: Size, message: Str) -> Invalid {

@@ -73,12 +73,22 @@ spec fn are_expansions(library: Library, whole: [Document]) -> Bool {
 
 pub fn expand(library: Library) -> List<Document> {
   claim if succeeds { are_expansions(library, result) }
+  claim if succeeds {
+    every manual in result { corpus.is_finished(manual.text) }
+  }
 
   library.manuals.map(manual => {
     text = fragments.expand(manual.text, library.files) catch e {
       fail corpus.Invalid { manual: manual.name, line: e.line, message: e.problem.message() }
     }
 
-    Document { name: manual.name, text }
+    whole = Document { name: manual.name, text }
+    corpus.check(whole) catch e {
+      // If the manual leaves a listing open, a fragment's fence may close it and take the blame.
+      corpus.check_nesting(manual)
+      fail corpus.Invalid { ..e, line: fragments.source_line(manual.text, library.files, e.line) }
+    }
+
+    whole
   })
 }

@@ -272,3 +272,26 @@ test "expand refuses exactly if extract would refuse the whole manual or the fra
     }
   }
 }
+
+fn refused_line(manual: Str, fragment: Str) -> Int? {
+  refusal(Library { manuals: manuals([manual]), files: Map.of_pairs([("1", fragment)]) })?.line
+}
+
+test refused_line {
+  "@fragment 1\r\n@fragment 1\r\n\{\{a}}", "a\r\n\r\nb\r\n" => 3
+  "\u{feff}@fragment 1\n\{\{a}}", ""                        => 2
+  "::: warning\n@fragment 1\n:::", "a"                      => none
+  "::: warning\n@fragment 1\n::: note\n:::", ":::"          => 2
+  "a\n```\n@fragment 1", "```\nb\n```"                      => 2
+  "a\n```\n@fragment 1\n", "~~~\n```\n~~~"                  => 2
+  "a\n~~~~\n@fragment 1\n~~~~", "```\n~~~~\n:::\n```"       => 3
+}
+
+test "a passage that only looks open in its fragment's file comes back" {
+  opening = each("``` \{\{key:`@}}", "~~~ \{\{key:~@}}", "\u{feff}::: warning", "\u{feff}```")
+  text = "@\n\n{opening}\n{Piece.sentence.text}\n"
+  documents = manuals([text.replace("@", "A"), text.replace("@", "B")])
+  source = corpus.read(documents)
+  expect extract(source, 1).shared.size == 1
+  expect_round_trip(documents, source)
+}

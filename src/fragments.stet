@@ -13,6 +13,7 @@ pub type Problem =
   | bad_reference
   | unknown_fragment(name: Text)
   | bad_fragment(name: Text)
+  | badly_nested(name: Text, mistake: markup.Invalid)
   | nested_reference(name: Text)
   | missing_value(name: Text, label: Text)
   | unused_value(name: Text, label: Text)
@@ -22,6 +23,8 @@ pub fn Problem.message(self) -> Text {
     :bad_reference => "a reference has to be a fragment's name, followed only by marked values"
     :unknown_fragment(name) => "there's no fragment {name}"
     :bad_fragment(name) => "fragment {name} has a marked value that isn't closed"
+    :badly_nested(name, mistake) =>
+      "fragment {name}, line {mistake.line}: {mistake.problem.message}"
     :nested_reference(name) => "fragment {name} refers to another fragment"
     :missing_value(name, label) => "fragment {name} needs a value for {marks.parameter(label)}"
     :unused_value(name, label) => "fragment {name} has no parameter {marks.parameter(label)}"
@@ -146,6 +149,23 @@ pub fn expand(manual: Str, files: Map<Text, Text>) -> Text {
   edits.apply(manual, passages)
 }
 
+// Returns the line of a manual that a line of its expansion came from. The manual has to expand.
+pub fn source_line(manual: Str, files: Map<Text, Text>, expanded_line: Int) -> Int {
+  var lines_made = 0
+  for index, line in markup.lines(manual) {
+    content = manual[line.start..line.end]
+    lines_made += 1
+    if is_reference(content) {
+      passage = fill(parse_reference(content), files) catch _ { panic("the manual expands") }
+      lines_made += passage.count("\n")
+    }
+
+    if lines_made >= expanded_line { return index + 1 }
+  }
+
+  panic("every line of the expansion comes from the manual")
+}
+
 fn parse_reference(line: Str) -> Reference {
   claim if succeeds and line.starts_with(keyword) { names(line, result.name) }
   claim if succeeds {
@@ -193,5 +213,10 @@ fn fill(call: Reference, files: Map<Text, Text>) -> Text {
     if not used.has(label) { fail Problem.unused_value(name, label) }
   }
 
-  edits.apply(body, fillings)
+  // The passage is checked once it's filled in, since a backtick in a value can stop its line from
+  // being a fence. It's checked as a file, so that a byte-order mark stays part of its first
+  // line.
+  passage = edits.apply(body, fillings)
+  markup.check(file_of(passage)) catch mistake { fail Problem.badly_nested(name, mistake) }
+  passage
 }

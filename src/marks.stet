@@ -45,8 +45,12 @@ pub spec fn is_parameter(written: [u8]) -> Bool {
     and every at in 2..written.size - 2 { is_in_name(written[at]) or written[at] == '#' }
 }
 
+pub spec fn has_no_parameter(text: [u8]) -> Bool {
+  every at in 0..text.size { not is_parameter_at(text, at) }
+}
+
 // Says whether `{{name}}` or `{{name#2}}` begins at this byte.
-pub spec fn is_parameter_at(text: [u8], start: Int) -> Bool {
+spec fn is_parameter_at(text: [u8], start: Int) -> Bool {
   is_doubled(text, start, '{') and any name_end in start + 3..text.size {
     is_letter(text[start + 2])
       and (every at in start + 2..name_end { is_in_name(text[at]) })
@@ -68,14 +72,27 @@ pub spec fn is_mark(text: [u8], mark: Mark) -> Bool {
   }
 }
 
+// Says whether each parameter that begins before `end` is among these marks.
+spec fn lists_parameters(text: [u8], found: [Mark], end: Int) -> Bool {
+  every at in 0..end {
+    if is_parameter_at(text, at) {
+      any mark in found { mark.start == at and mark.kind is :parameter }
+    }
+  }
+}
+
 // Returns the marks in order. Braces that begin neither kind of mark are ordinary wording.
 pub fn find_all(text: Str) -> List<Mark> {
   claim if succeeds {
     every mark in result { is_mark(text, mark) }
   }
 
+  claim if succeeds { lists_parameters(text, result, text.size) }
+
   var found = List<Mark>(), at = 0
   while text.bytes[at..].find('{') is some(distance) {
+    invariant lists_parameters(text, found, at)
+
     at += distance
     if mark_at(text, at) is some(mark) {
       at = mark.end
@@ -90,6 +107,7 @@ pub fn find_all(text: Str) -> List<Mark> {
 
 fn mark_at(text: Str, start: Size) -> Mark? {
   claim if succeeds and result is some(mark) { mark.start == start and is_mark(text, mark) }
+  claim if succeeds and is_parameter_at(text, start) { result?.kind == :parameter }
 
   rest = try text.bytes[start..].strip_prefix("\{\{")
   if not letters.has(try rest.first()) { return none }

@@ -61,6 +61,13 @@ pub fn lines(text: Str) -> List<Line> {
   found
 }
 
+// Fails for the same texts as `parse`.
+pub fn check(text: Str) {
+  claim if succeeds { leaves_nothing_open(text) }
+
+  _ = classify(text)
+}
+
 pub fn parse(text: Str) -> List<Block> {
   claim if succeeds {
     every block in result { is_whole(text, block) }
