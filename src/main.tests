@@ -191,6 +191,22 @@ test "expand refuses a fragment whose box is left open, by its name" with scenar
   )
 }
 
+const misplaced = "@fragment may only be the start of a reference, at the beginning of its line"
+
+test "expand refuses a reference that doesn't begin its line" with scenarios {
+  before = each("   ", "- ", "Then wait. ")
+  manual = "1. Open the cabinet.\n\n{before}@fragment 0001 \{\{model:X}}\n"
+  expect_not_expanded(manual, "0001", brake_warning, "a.md:3: {misplaced}")
+}
+
+test "so does extract" with scenarios {
+  scenarios.run(main, autostart: false, () => {
+    write_file("in/a.md", "# Brake\n\nOpen the cabinet. @fragment 0001 \{\{model:X}}\n")
+    expect run_command("extract in out") == refused(1, "a.md:3: {misplaced}")
+    expect read_file("out/manuals/a.md") is none
+  })
+}
+
 test "folders that can't be used are refused" with scenarios {
   with_tool(() => {
     expect run_command("extract gone out") == refused(2, "gone: no such file or folder")
