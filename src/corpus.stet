@@ -54,9 +54,9 @@ spec fn lists_positions(wordings: [Wording], entries: [Entry]) -> Bool {
   }
 }
 
-// Says whether a manual is fit for a reader, with no unfilled parameter and nothing left open.
+// Says whether a manual is fit for a reader: no reference, no parameter and nothing left open.
 pub spec fn is_finished(text: [u8]) -> Bool {
-  markup.leaves_nothing_open(text) and marks.has_no_parameter(text)
+  fragments.has_no_keyword(text) and marks.has_no_parameter(text) and markup.leaves_nothing_open(text)
 }
 
 // A manual that can't be read.
@@ -68,6 +68,9 @@ pub Invalid is Shown {
 
 pub fn read(manuals: [Document]) -> Corpus {
   claim if succeeds { result.manuals == manuals }
+  claim if succeeds {
+    every manual in manuals { fragments.has_no_keyword(manual.text) }
+  }
 
   var entries = List<Entry>(), wordings = List<Wording>(), values = List<Value>()
   var wording_ids = Map<Text, Size>(), value_ids = Map<Text, Size>(), gap_ids = Map<Text, Size>()

@@ -58,7 +58,12 @@ table Piece   | text: Str {
 // The pieces make no box or listing that's left open, so these are the only reasons to refuse one.
 fn has_mistake(text: Str) -> Bool {
   wording = plain_marks.wording(text) else return true
-  wording.contains("<?") or text.lines().any(line => line.starts_with("@fragment "))
+  wording.contains("<?") or has_keyword(text)
+}
+
+fn has_keyword(text: Str) -> Bool {
+  spaced = text.replace("\r\n", " ").replace("\n", " ").replace("\t", " ")
+  "{spaced} ".contains("@fragment ")
 }
 
 // Returns whether the manuals were accepted.
@@ -208,7 +213,16 @@ fn refusal(library: Library) -> corpus.Invalid? {
 }
 
 // No drawn listing has a fence that's long enough to close this one.
-const mistakes: List<Text> = ["::: warning", ":::", "~~~~~~", `Set {{gap}}.`, `Set {{gap:3.`]
+const mistakes: List<Text> = [
+  "::: warning",
+  ":::",
+  "~~~~~~",
+  `Set {{gap}}.`,
+  `Set {{gap:3.`,
+  "  @fragment 0001",
+  "@fragment\t0001",
+  "@fragment",
+]
 
 fn drawn_library(seed: u64) -> Library {
   drawn = outlines.draw(seed)
@@ -294,4 +308,39 @@ test "a passage that only looks open in its fragment's file comes back" {
   source = corpus.read(documents)
   expect extract(source, 1).shared.size == 1
   expect_round_trip(documents, source)
+}
+
+// Each % stands for the keyword and what follows it.
+const keyword_places: List<Text> = [
+  " %",
+  "\t%",
+  "\u{feff}%",
+  "- %",
+  "help%",
+  "@%",
+  "a\r%",
+  "@fragments %",
+  `{{note:%}}`,
+]
+
+test "the keyword is refused wherever it's a word but no reference, and is otherwise text" {
+  after = each(" 1", "\t1", "", "\nb", "\r\nb", "\r", "\rb", ".example", "s", "\u{a0}1")
+  (opening, closing) = each(("a", ""), ("```", "\n```"), ("::: warning", "\r\n:::"))
+  text = "{opening}\n{each(keyword_places).replace("%", "@fragment{after}")}{closing}"
+  as_manual = Library { manuals: manuals([text]), files: Map() }
+  as_fragment = Library { manuals: manuals(["@fragment 1"]), files: Map.of_pairs([("1", text)]) }
+  if has_keyword(text) {
+    expect corpus.read(as_manual.manuals) fails corpus.Invalid { line: 2, .. }
+    expect expand(as_manual) fails corpus.Invalid { line: 2, .. }
+    expect refusal(as_fragment) is some(e) and e.message.starts_with("fragment 1")
+  } else {
+    expect is_accepted(text)
+    expect expand(as_manual) == manuals([text]) and expand(as_fragment) == manuals([text])
+  }
+}
+
+test "the keyword in a reference's value is the manual's mistake" {
+  manual = "a\n@fragment 1 \{\{note:see @fragment 2}}"
+  error = refusal(Library { manuals: manuals([manual]), files: Map.of_pairs([("1", `{{note}}`)]) })
+  expect error is some(e) and e.line == 2 and not e.message.starts_with("fragment ")
 }

@@ -49,6 +49,17 @@ pub spec fn is_reference_line(text: [u8]) -> Bool {
   text.starts_with(keyword) and not text.has('\n')
 }
 
+// Says whether a text has nothing that is, or was meant to be, a reference.
+pub spec fn has_no_keyword(text: [u8]) -> Bool {
+  every at in 0..text.size { not is_keyword_at(text, at) }
+}
+
+spec fn is_keyword_at(text: [u8], at: Int) -> Bool {
+  end = at + "@fragment".size
+  appears_at(text, "@fragment", at)
+    and (end == text.size or text[end] is ' ' | '\t' | '\n' or appears_at(text, "\r\n", end))
+}
+
 pub fn reference(name: Str, values: [Str]) -> Text {
   proved require not name.has('\n') and every value in values { not value.has('\n') }
   claim is_reference_line(result)
