@@ -56,7 +56,9 @@ spec fn lists_positions(wordings: [Wording], entries: [Entry]) -> Bool {
 
 // Says whether a manual is fit for a reader: no reference, no parameter and nothing left open.
 pub spec fn is_finished(text: [u8]) -> Bool {
-  fragments.has_no_keyword(text) and marks.has_no_parameter(text) and markup.leaves_nothing_open(text)
+  fragments.has_no_keyword(text)
+    and marks.has_no_parameter(text)
+    and markup.leaves_nothing_open(text)
 }
 
 // A manual that can't be read.
@@ -142,10 +144,15 @@ fn blocks_of(manual: Document) -> List<markup.Block> {
 
 // A reference that was already there couldn't be told from a new one.
 fn refuse_references(manual: Document) {
-  if fragments.find_reference(manual.text) is some(line) {
-    message = "this line already refers to a fragment, so expand the manual first"
-    fail Invalid { manual: manual.name, line, message }
+  claim succeeds == fragments.has_no_keyword(manual.text)
+
+  at = fragments.find_keyword(manual.text) else return
+  var mistake = invalid_at(manual, at, fragments.Problem.misplaced_keyword.message())
+  if fragments.find_reference(manual.text) == mistake.line {
+    mistake.message = "this line already refers to a fragment, so expand the manual first"
   }
+
+  fail mistake
 }
 
 // A parameter is refused too, since a fragment that held it would fill it in.

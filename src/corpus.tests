@@ -34,8 +34,9 @@ fn refusal(text: Str) -> Text {
 }
 
 test refusal {
-  "a\n::: warning"   => "b.md:2: this box is never closed by a line of :::"
-  "a\n\nb\n\{\{x:1"  => "b.md:4: a marked value isn't closed by }}"
-  "a\n\{\{model}}"   => `b.md:2: {{model}} has no value`
-  "```\n@fragment 1" => "b.md:2: this line already refers to a fragment, so expand the manual first"
+  "a\n::: warning"             => "b.md:2: this box is never closed by a line of :::"
+  "a\n\nb\n\{\{x:1"            => "b.md:4: a marked value isn't closed by }}"
+  "a\n\{\{model}}"             => `b.md:2: {{model}} has no value`
+  "See @fragment\n@fragment 1" => "b.md:1: @fragment may only be the start of a reference, at the beginning of its line"
+  "```\n@fragment 1"           => "b.md:2: this line already refers to a fragment, so expand the manual first"
 }

@@ -11,6 +11,7 @@ pub const keyword = "@fragment "
 
 pub type Problem =
   | bad_reference
+  | misplaced_keyword
   | unknown_fragment(name: Text)
   | bad_fragment(name: Text)
   | badly_nested(name: Text, mistake: markup.Invalid)
@@ -21,11 +22,14 @@ pub type Problem =
 pub fn Problem.message(self) -> Text {
   match self {
     :bad_reference => "a reference has to be a fragment's name, followed only by marked values"
+    :misplaced_keyword =>
+      "@fragment may only be the start of a reference, at the beginning of its line"
     :unknown_fragment(name) => "there's no fragment {name}"
     :bad_fragment(name) => "fragment {name} has a marked value that isn't closed"
     :badly_nested(name, mistake) =>
       "fragment {name}, line {mistake.line}: {mistake.problem.message}"
-    :nested_reference(name) => "fragment {name} refers to another fragment"
+    :nested_reference(name) =>
+      "fragment {name} refers to another fragment, or has a stray @fragment"
     :missing_value(name, label) => "fragment {name} needs a value for {marks.parameter(label)}"
     :unused_value(name, label) => "fragment {name} has no parameter {marks.parameter(label)}"
   }
@@ -97,6 +101,26 @@ spec fn is_ended(body: [u8], text: [u8]) -> Bool {
   text == body or text == body + "\n" or text == body + "\r\n"
 }
 
+// Returns where the first "@fragment" is that's followed by a space, a tab or the end of its line.
+pub fn find_keyword(text: [u8]) -> Size? {
+  claim (result is none) == has_no_keyword(text)
+
+  word = "@fragment"
+  var from = 0
+  while text[from..].find_bytes(word) is some(distance) {
+    invariant every at in 0..from { not is_keyword_at(text, at) }
+
+    rest = text[from + distance + word.size..]
+    if rest.first() is none | some(' ' | '\t' | '\n') or rest.starts_with("\r\n") {
+      return from + distance
+    }
+
+    from += distance + 1
+  }
+
+  none
+}
+
 // Returns the number of the first line that's a reference.
 pub fn find_reference(text: Str) -> Int? {
   index = try markup.lines(text).find_where(line => is_reference(text[line.start..line.end]))
@@ -149,6 +173,11 @@ pub fn expand(manual: Str, files: Map<Text, Text>) -> Text {
     invariant every passage in passages { expands(manual, files, passage) }
 
     content = manual[line.start..line.end]
+    after_keyword = content.trim_prefix(keyword)
+    if find_keyword(after_keyword) is not none {
+      fail Invalid { line: index + 1, problem: :misplaced_keyword }
+    }
+
     if not is_reference(content) { continue }
     text = fill(parse_reference(content), files) catch problem {
       fail Invalid { line: index + 1, problem }
@@ -208,7 +237,7 @@ fn fill(call: Reference, files: Map<Text, Text>) -> Text {
 
   name = call.name
   body = body_of(files.get(name) else fail Problem.unknown_fragment(name))
-  if body.split('\n').any(line => is_reference(line)) { fail Problem.nested_reference(name) }
+  if find_keyword(body) is not none { fail Problem.nested_reference(name) }
   found = marks.find_all(body) catch _ { fail Problem.bad_fragment(name) }
   var used = Set<Text>(), fillings = List<Edit>()
   for mark in found {
@@ -225,8 +254,7 @@ fn fill(call: Reference, files: Map<Text, Text>) -> Text {
   }
 
   // The passage is checked once it's filled in, since a backtick in a value can stop its line from
-  // being a fence. It's checked as a file, so that a byte-order mark stays part of its first
-  // line.
+  // being a fence. It's checked as a file, so that a byte-order mark isn't dropped from it.
   passage = edits.apply(body, fillings)
   markup.check(file_of(passage)) catch mistake { fail Problem.badly_nested(name, mistake) }
   passage

@@ -11,7 +11,8 @@ fn expanded(manual: Str) -> Text {
 test expanded {
   "a\r\n@fragment plain\r\nb"                     => "a\r\nOne.\n\nTwo.\r\nb"
   "\u{feff}@fragment plain "                      => "\u{feff}One.\n\nTwo."
-  "See @fragment plain\n@fragments"               => "See @fragment plain\n@fragments"
+  "help@fragment.example\n@fragments"             => "help@fragment.example\n@fragments"
+  "```\n@fragment plain\n```"                     => "```\nOne.\n\nTwo.\n```"
   `@fragment bolts {{nm:4}} {{model:A}} {{nm:6}}` =>
     `{{nm:4}} then {{nm:6}} on {{model:A}} at {{volts:24}}, and {{nm:4}} again.`
 }
@@ -32,6 +33,7 @@ test refusal {
   `bolts and {{nm:4}}`         => :bad_reference
   `bolts {{nm}}`               => :bad_reference
   `bolts {{nm:4`               => :bad_reference
+  "plain @fragment plain"      => :misplaced_keyword
   "gone"                       => :unknown_fragment("gone")
   "open"                       => :bad_fragment("open")
   "nested"                     => :nested_reference("nested")
