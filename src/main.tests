@@ -143,6 +143,70 @@ test "a table of values isn't shared if that would make it longer" with scenario
   })
 }
 
+fn expect_summary(first: Str, second: Str, fragments: Str, size: Str, near_matches: Str) {
+  scenarios.run(main, autostart: false, () => {
+    write_file("in/a.md", first)
+    write_file("in/b.md", second)
+    stdout = """
+      Manuals:       2
+      Fragments:     {fragments}
+      Size:          {size}
+      Near matches:  {near_matches}
+
+      """
+    expect run_command("extract in out") == CommandResult { stdout }
+  })
+}
+
+const no_fragments = "0, with 0 references"
+const cooling = "Then wait for the brake to cool before you touch the drum or the linings.\n"
+
+test "a lettered step keeps its second paragraph" with scenarios {
+  first = "a) Open the main switch.\n\n   {cooling}"
+  second = "a) Pull out the fuse.\n\n   {cooling}"
+  expect_summary(first, second, no_fragments, "203 bytes before, 203 after", "1 group")
+}
+
+fn four_steps(verbs: [Str; 4]) -> Text {
+  """
+    • {verbs[0]}.
+
+         Hang your own padlock on it, and keep the key in your pocket.
+
+    (a) {verbs[1]}.
+
+         Measure between all three phases to see that none is live.
+
+    2.1. {verbs[2]}.
+
+         Post a notice at every landing, so that nobody calls the car.
+
+    B. {verbs[3]}.
+
+         Write the date and your name in the log book before leaving.
+
+    """
+}
+
+test "so do steps with the other markers" with scenarios {
+  first = four_steps(["Open", "Test", "Warn", "Sign"])
+  second = four_steps(["Lock", "Check", "Tell", "Finish"])
+  expect_summary(first, second, no_fragments, "625 bytes before, 625 after", "4 groups")
+}
+
+test "a whole lettered step is shared without the one above it" with scenarios {
+  first = "a) Open the main switch.\nb) {cooling}"
+  second = "a) Pull out the fuse.\nb) {cooling}"
+  expect_summary(first, second, "1, with 2 references", "201 bytes before, 154 after", "0 groups")
+}
+
+test "a decimal number is no marker, and an e-mail address is no reference" with scenarios {
+  speed = "2.1 m/s is its top speed, so write to help@fragment.example if it runs faster.\n"
+  first = "The small car is slow.\n{speed}"
+  second = "Never overload a freight lift.\n{speed}"
+  expect_summary(first, second, no_fragments, "212 bytes before, 212 after", "1 group")
+}
+
 test "a fragment that's saved with a byte-order mark expands as it did before" with scenarios {
   with_tool(() => {
     expect run_command("extract in out").exit_code == 0
