@@ -24,6 +24,22 @@ test outline {
   "\u{feff}- a\r\n\r\n::: warning\r\n:::\r"  => "item 1-1, box 3-4"
 }
 
+fn holds_indented_text(word: Str) -> Bool { outline("{word} Open.\n\n    Wait.") == "item 1-3" }
+
+test "these are markers" {
+  expect holds_indented_text(each("•", "a)", "z.", "(a)", "A)", "Z.", "(Z)", "2.1.", "12.0.345."))
+}
+
+test "these aren't" {
+  words = `2.1 (3) iv. Step !!! ab) (a (a). a (ab) () é) [) @. a.b. 2.a. 2.1) 2..1. .1. . ) •• ◦ •a`
+  for word in words.words() { expect (word, holds_indented_text(word)) == (word, false) }
+}
+
+test "a no-break space is no indent, and doesn't end a marker" {
+  expect outline("a) Open.\n\n\u{a0}\u{a0}Wait.") == "item 1-1, paragraph 3-3"
+  expect outline("•\u{a0}Open.\n\n  Wait.") == "paragraph 1-1, paragraph 3-3"
+}
+
 test "a block leaves out the byte-order mark and its last line ending" {
   text = "\u{feff}é\r\nb \r\n\r\n  c\r"
   expect parse(text).map(block => text[block.start..block.end]) == ["é\r\nb ", "  c\r"]

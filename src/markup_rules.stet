@@ -60,11 +60,33 @@ spec fn first_word_size(content: [u8]) -> Int {
 }
 
 spec fn is_item(content: [u8]) -> Bool {
-  size = first_word_size(content)
-  (size == 1 and content[0] is '-' | '*' | '+')
-    or (size > 1
-      and content[size - 1] is '.' | ')'
-      and every at in 0..size - 1 { content[at] is '0'..='9' })
+  word = content[..first_word_size(content)]
+  is_bullet(word) or is_lettered(word) or is_numbered(word) or is_dotted(word)
+}
+
+spec fn is_bullet(word: [u8]) -> Bool {
+  (word.size == 1 and word[0] is '-' | '*' | '+') or word == "•"
+}
+
+// As in "a)", "B." or "(c)".
+spec fn is_lettered(word: [u8]) -> Bool {
+  ((word.size == 2 and word[1] is '.' | ')')
+      or (word.size == 3 and word[0] == '(' and word[2] == ')'))
+    and word[word.size - 2] is 'a'..='z' | 'A'..='Z'
+}
+
+// As in "12." or "12)".
+spec fn is_numbered(word: [u8]) -> Bool {
+  word.size > 1
+    and word[word.size - 1] is '.' | ')'
+    and every at in 0..word.size - 1 { word[at] is '0'..='9' }
+}
+
+// Numbers that are each followed by a dot, as in "2.1.3.".
+spec fn is_dotted(word: [u8]) -> Bool {
+  word.last() == '.' and every at, c in word {
+    c is '0'..='9' or (c == '.' and at > 0 and word[at - 1] is '0'..='9')
+  }
 }
 
 spec fn without_marker(content: [u8]) -> [u8] {

@@ -11,7 +11,9 @@ const sentences: List<Text> = [
   "1.5 mm is the most that the lining of the brake may have worn.",
 ]
 
-const markers: List<Text> = ["-", "*", "+", "1.", "2)", "10.", "123)"]
+const markers: List<Text> =
+  "- * + • 1. 2) 10. 123) a) Z) b. A. (z) (C) 2.1. 10.2.33.".words().map(word => "{word}")
+
 const margins: List<Text> = ["", "", " ", "   ", "\t"]
 const indents: List<Text> = [" ", "  ", "   ", "    ", "\t", " \t", "\t\t"]
 const blank_lines: List<Text> = ["", "", " ", "\t", "      ", "\u{c}"]
