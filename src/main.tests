@@ -217,6 +217,15 @@ test "a fragment that's saved with a byte-order mark expands as it did before" w
   })
 }
 
+test "a library that was made with a lettered step cut still expands" with scenarios {
+  scenarios.run(main, autostart: false, () => {
+    write_file("lib/manuals/a.md", "a) Pull out the fuse.\n\n@fragment 0001\n")
+    write_file("lib/fragments/0001.md", "   {cooling}")
+    expect run_command("expand lib out").exit_code == 0
+    expect read_file("out/a.md") == "a) Pull out the fuse.\n\n   {cooling}"
+  })
+}
+
 test "a mistake in a manual is reported with its line, and nothing is written" with scenarios {
   with_tool(() => {
     write_file("in/zz.md", "Text\n::: warning\n")

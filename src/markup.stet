@@ -40,6 +40,7 @@ type Fence = Text where it.size >= 3
 pub const byte_order_mark = "\u{feff}"
 const tab_width = 4
 const digits = ascii_set("0123456789")
+const separators = ascii_set(" \t")
 
 // Lines end with LF or CR LF. A byte-order mark isn't part of the first one.
 pub fn lines(text: Str) -> List<Line> {
@@ -226,17 +227,30 @@ fn fence_of(content: Str) -> Str? {
   content[..size]
 }
 
-// Returns what follows a marker such as "-", "*", "+", "12." or "12)".
+// Returns what follows a list item's marker.
 fn after_item_marker(content: Str) -> Str? {
   claim (result is not none) == is_item(content)
   claim if result is some(item_text) { item_text == without_marker(content) }
 
-  digit_count = content.skip(0, digits)
-  sign = try content.get(digit_count)
-  is_marker = if digit_count > 0 { sign is '.' | ')' } else { sign is '-' | '*' | '+' }
-  if not is_marker { return none }
-  rest = content[digit_count + 1..]
-  if rest.is_empty() or rest[0] is ' ' | '\t' { rest.trim_start() } else { none }
+  size = content.find_in(separators) else content.size
+  if is_marker(content[..size]) { content[size..].trim_start() } else { none }
+}
+
+// A marker is a bullet, or is written as "a)", "a.", "(a)", "12)", "12." or "2.1." is.
+fn is_marker(word: [u8]) -> Bool {
+  claim result == (is_bullet(word) or is_lettered(word) or is_numbered(word) or is_dotted(word))
+
+  prove every at in 1..word.size {
+    appears_at(word, "..", at - 1) == (word[at - 1] == '.' and word[at] == '.')
+  }
+
+  match word {
+    ['-' | '*' | '+'] => true
+    ['a'..='z' | 'A'..='Z', '.' | ')'] | ['(', 'a'..='z' | 'A'..='Z', ')'] => true
+    ['0'..='9', .., ')'] => word.skip(0, digits) == word.size - 1
+    ['0'..='9', .., '.'] => word.all(c => c is '0'..='9' | '.') and not word.contains("..")
+    else => word == "•"
+  }
 }
 
 // Counts past all that `trim` removes, so that a page break doesn't hide the indent after it.
