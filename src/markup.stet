@@ -156,6 +156,7 @@ fn classify(text: Str) -> List<Row> {
   for index, line in found {
     invariant rows.size == index and every at, row in rows { is_row(text, found, at, row) }
     invariant open.nesting() == nesting_at(text, found, index)
+    invariant every count in 0..index { nesting_at(text, found, count).boxes >= 0 }
 
     content = text[line.start..line.end]
     role = open.read(content.trim(), index + 1)

@@ -164,12 +164,14 @@ spec fn is_row(text: [u8], found: [Line], at: Int, row: Row) -> Bool {
     and row.role == role_in(nesting_at(text, found, at), text_of(text, row.line).trim())
 }
 
-// Says whether each line has its right indent and role, and nothing is left open.
+// Says whether each line has its right indent and role, no box is closed before it's opened, and
+// nothing is left open.
 spec fn are_rows(text: [u8], rows: [Row]) -> Bool {
   any found: List<Line> {
     are_lines(text, found)
       and rows.size == found.size
       and (every at, row in rows { is_row(text, found, at, row) })
+      and (every count in 0..found.size { nesting_at(text, found, count).boxes >= 0 })
       and is_outside(nesting_at(text, found, found.size))
   }
 }
