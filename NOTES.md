@@ -1,18 +1,26 @@
 # Notes
 
 ## Open questions about the spec
-- **Should a proper reference inside a listing be refused?** Taken as no: if it begins its line,
-  it's expanded there, as it is in a box. Only an `@fragment` elsewhere in the listing is a mistake.
+- **Should `update` use a fragment whose file has a blank line before or after its passage?** Taken
+  as no. A run of blocks has no blank line at either end, so the two differ outside their marked
+  values. The fragment and its old references are kept, and a new fragment may repeat its wording.
 
 ## Rules that must always hold
 1. Expanding the references gives me back every manual, byte for byte.
 2. A fragment never begins or ends partway through a warning box, or a list item with any marker.
 3. Passages that differ outside their marked values are never merged.
-4. No text goes into two fragments, and each fragment saves the most text of those still possible.
+4. No text goes into two fragments, and each new fragment saves the most text of those still
+   possible.
 5. A block that's worded almost like another is always listed for the editor.
 6. My files are never changed, and the output appears whole or not at all.
 7. `expand` never writes a manual that still has a reference, an unfilled parameter, or an open box
    or listing.
+8. An updated library expands to exactly what the old one did, plus each added manual, byte for
+   byte.
+9. In an update, every old fragment keeps its name and its wording, and every old reference stays in
+   its place and names the same fragment.
+10. No reference that an update adds begins or ends partway through a list item or a box, or stands
+    for different wording, however the library was edited.
 
 ## Other rules
 - A saving is the bytes of the copies, less those of the fragment and the references. Passages are
@@ -47,3 +55,18 @@
 - `expand` refuses a reference with a missing or an unused value. A fragment may be renamed with
   letters, digits, `_` and `-`. Its file's byte-order mark and last line ending aren't part of the
   passage.
+- A reference that begins its line in a box or a listing is expanded there, and `update` keeps it.
+- In `update`, a block isn't free if a reference supplies even one of its lines. No new reference
+  reaches across an old one, even one that stands for nothing or for blank lines.
+- Old fragments are ranked by the bytes of their files before any widening. Names are in byte order,
+  there and in fragments.txt, so `10000` comes before `9999`.
+- `update` keeps a fragment that no reference could expand, and gives it no uses. Such a one has a
+  space in its name, say, or is in a subfolder, or has `{{torque#2}}` and no `{{torque}}`.
+- Widening changes only the marks in a fragment's file. A new reference to a fragment that isn't
+  widened follows its labels, even if an editor has put `{{torque#2}}` above `{{torque}}`.
+- In fragments.txt, an old fragment's blocks are those of its passage, read by itself. One whose
+  file and references are larger than its copies "costs" the difference.
+- `update` looks for mistakes in LIBRARY first, then for a name that's taken, and then for mistakes
+  in the markup of MANUALS. Names are compared exactly, with their folders.
+- `update` copies only manuals and fragments. Like `expand`, it gives no warning of other files that
+  are outside manuals/.
