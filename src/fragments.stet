@@ -168,6 +168,15 @@ pub spec fn is_expansion(manual: [u8], files: Map<Text, Text>, whole: [u8]) -> B
 pub fn expand(manual: Str, files: Map<Text, Text>) -> Text {
   claim if succeeds { is_expansion(manual, files, result) }
 
+  edits.apply(manual, passages_for(manual, files))
+}
+
+// Returns an edit for each reference, which puts its passage in its place.
+fn passages_for(manual: Str, files: Map<Text, Text>) -> List<Edit> {
+  claim if succeeds {
+    every passage in result { expands(manual, files, passage) }
+  }
+
   var passages = List<Edit>()
   for index, line in markup.lines(manual) {
     invariant every passage in passages { expands(manual, files, passage) }
@@ -186,7 +195,30 @@ pub fn expand(manual: Str, files: Map<Text, Text>) -> Text {
     passages.push(Edit { start: line.start, end: line.end, text })
   }
 
-  edits.apply(manual, passages)
+  passages
+}
+
+// A reference to the fragment `name`. Its `cut` puts the reference back in the whole manual, in
+// place of the passage that it stands for, which begins on `line`.
+pub data Use { name: Text, cut: Edit, line: Int }
+
+// Returns a manual's references, from the top down. The manual has to expand.
+pub fn uses_in(manual: Str, files: Map<Text, Text>) -> List<Use> {
+  passages = passages_for(manual, files) catch _ { panic("the manual expands") }
+  var uses = List<Use>(), done = 0, end = 0, line = 1
+  for passage in passages {
+    kept = manual[done..passage.start]
+    start = end + kept.size
+    end = start + passage.text.size
+    line += kept.count("\n")
+    text = manual[passage.start..passage.end]
+    name = text[keyword.size..text.skip(keyword.size, marks.name_bytes)]
+    uses.push(Use { name, cut: Edit { start, end, text }, line })
+    line += passage.text.count("\n")
+    done = passage.end
+  }
+
+  uses
 }
 
 // Returns the line of a manual that a line of its expansion came from. The manual has to expand.

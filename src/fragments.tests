@@ -50,3 +50,13 @@ test "a fragment's file gives back its passage, however that begins and ends" (m
 expect reference("bolts", [`{{nm:4}}`, `{{nm:6}}`]) == `@fragment bolts {{nm:4}} {{nm:6}}`
 expect find_reference("a\n\n@fragment x") == 3
 expect find_reference(" @fragment x") is none
+
+test "each use says where its passage is in the whole manual" {
+  files: Map<Text, Text> = Map.of_pairs([("steps", "One.\n\nTwo \{\{a}}.\n"), ("empty", "")])
+  manual = "\u{feff}@fragment empty \r\n```\n@fragment steps  \{\{a:1}}\n```\n@fragment empty"
+  uses = uses_in(manual, files)
+  whole = expand(manual, files)
+  expect uses.map(use => (use.name, use.line, whole[use.cut.start..use.cut.end]))
+    == [("empty", 1, ""), ("steps", 3, "One.\n\nTwo \{\{a:1}}."), ("empty", 7, "")]
+  expect edits.apply(whole, uses.map(use => use.cut)) == manual
+}
