@@ -1,5 +1,6 @@
 // passages extract MANUALS OUT
 // passages expand LIBRARY OUT
+// passages update LIBRARY OUT [--add MANUALS]
 import cli
 import io
 import system
@@ -8,14 +9,22 @@ import ./extraction
 import ./folders
 import ./near
 import ./reports
+import ./updating
 
 // Replaces the passages that manuals repeat with references to shared fragments.
 type Command =
   | extract(manuals: cli.File, out: cli.File, Options)  // share what the manuals in a folder repeat
   | expand(library: cli.File, out: cli.File)  // turn what extract wrote back into whole manuals
+  | update(library: cli.File, out: cli.File, UpdateOptions)  // share more, and keep what's shared
 
 data Options {
   min_saving: Bytes = 1,          // make a fragment only if it saves this much
+  similarity: near.Percent = 75,  // list blocks that share this much of their words
+}
+
+data UpdateOptions {
+  add: cli.File?,                 // add the manuals in this folder
+  min_saving: Bytes = 1,          // make a new fragment only if it saves this much
   similarity: near.Percent = 75,  // list blocks that share this much of their words
 }
 
@@ -27,6 +36,10 @@ Options is cli.Cli {
   min_saving as "--min-saving BYTES", similarity as "--similarity PERCENT"
 }
 
+UpdateOptions is cli.Cli {
+  add as "--add MANUALS", min_saving as "--min-saving BYTES", similarity as "--similarity PERCENT"
+}
+
 // A problem with the folders that the user named.
 type Unusable { message: Text }
 
@@ -34,7 +47,7 @@ type WriteFailed { folder: Text, reason: Text }
 
 // The only change to the disk is a save of one whole folder.
 claim never uses files except [files.read, folders.save_documents]
-claim never uses folders.save_documents except [extract, expand]
+claim never uses folders.save_documents except [extract, expand, update]
 
 fn extract(manuals: Path, out: Path, options: Options) {
   // The files that are saved have passed the check that they expand to the manuals that were read.
@@ -89,6 +102,40 @@ fn expand(library_folder: Path, out: Path) {
   Console.print("Expanded {manuals.size.with_noun("manual", "manuals")}.")
 }
 
+fn update(library_folder: Path, out: Path, new_folder: Path?, options: Options) {
+  require_apart(library_folder, out)
+  if new_folder is some(folder) { require_apart(folder, out) }
+  (before, skipped) = folders.read_library(library_folder)
+  require_manuals(before.manuals, skipped)
+  manuals = with_added(extraction.expand(before), new_folder)
+  source = corpus.read(manuals)
+  updated = updating.update(before, source)
+  groups = near.find_groups(source.wordings, options.similarity)
+  for_editor = [reports.library_uses(source, updated), reports.near_matches(source, groups)]
+  summary = reports.update_summary(source, updated, groups)
+  files = extraction.checked_files(updated.library, for_editor, manuals)
+  folders.save_documents(out, files) catch e {
+    fail WriteFailed { folder: out.text(), reason: "{e}" }
+  }
+
+  Console.print(summary)
+}
+
+// Returns the old manuals and any that are in the folder, in order of their names.
+fn with_added(take manuals: List<corpus.Document>, new_folder: Path?) -> List<corpus.Document> {
+  folder = new_folder else return manuals
+  contents = folders.read_manuals(folder)
+  require_manuals(contents.documents, contents.skipped)
+  names = Set.of(manuals.map(manual => manual.name))
+  if contents.documents.first_where(manual => names.has(manual.name)) is some(manual) {
+    fail Unusable { message: "the library already has a manual named {manual.name}" }
+  }
+
+  manuals.append(contents.documents)
+  manuals.sort_by(manual => manual.name[..])
+  manuals
+}
+
 fn require_apart(input: Path, out: Path) {
   if io.is_within(out, input) {
     fail Unusable { message: "the output has to be outside the folder that's read" }
@@ -115,6 +162,8 @@ fn run(command: Command) {
   match command {
     :extract(manuals, out, options) => extract(manuals.path(), out.path(), options)
     :expand(library, out) => expand(library.path(), out.path())
+    :update(library, out, UpdateOptions { add, min_saving, similarity }) =>
+      update(library.path(), out.path(), add?.path(), Options { min_saving, similarity })
   }
 }
 

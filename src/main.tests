@@ -311,3 +311,147 @@ test "two runs with the same output act as if one ran after the other" with scen
     "busy",
   ]))
 }
+
+const cool = "Wait for the brake to cool before you touch the drum or the linings.\n"
+
+fn with_files(files: [(Str, Str)], scene: fn()) {
+  scenarios.run(main, autostart: false, () => {
+    for (path, text) in files { write_file(path, text) }
+    scene()
+  })
+}
+
+// Returns the result of an update that prints these six lines.
+fn printing(lines: [Str; 6]) -> CommandResult {
+  stdout = """
+    Manuals:       {lines[0]}
+    Fragments:     {lines[1]}
+    Size:          {lines[2]}
+    Near matches:  {lines[3]}
+    Added:         {lines[4]}
+    Widened:       {lines[5]}
+
+    """
+  CommandResult { stdout }
+}
+
+test "update shares neither the inside of a box nor other wording" with scenarios {
+  (boxed, reworded) = ("::: caution\n{cool}:::\n", cool.replace("linings", "shoes"))
+  with_files([("lib/fragments/cool.md", cool), ("lib/manuals/a.md", "@fragment cool\n")], () => {
+    write_file("new/b.md", boxed)
+    write_file("new/c.md", reworded)
+    expect run_command("update lib out --add new") == printing([
+      "3",
+      "1, with 1 reference",
+      "221 bytes before, 236 after",
+      "1 group",
+      "2 manuals, 0 fragments, 0 references",
+      "0 fragments",
+    ])
+    expect read_file("out/manuals/b.md") == boxed and read_file("out/manuals/c.md") == reworded
+  })
+}
+
+test "update keeps what an editor wrote, and reports it by the whole manuals' lines"
+    with scenarios {
+  library: List<(Str, Str)> = [
+    ("fragments/steps.md", "\u{feff}- Stop the car.\r\n- Lock the \{\{part}}."),
+    ("fragments/cool.md", cool),
+    ("fragments/old/not closed.md", "::: warning \{\{a:"),
+    ("manuals/b.md", "@fragment steps  \{\{part:door}} \n\n```\n@fragment cool\n```\n"),
+    ("manuals/c.md", "\u{feff}@fragment cool\r\n"),
+  ]
+
+  with_files([("new/a.md", "\n" + cool.replace("linings", "shoes"))], () => {
+    for (name, text) in library { write_file("lib/{name}", text) }
+    write_file("lib/fragments.txt", "Out of date.")
+    expect run_command("update lib out --add new").exit_code == 0
+    for (name, text) in library { expect read_file("out/{name}") == text }
+    expect read_file("out/fragments.txt") == """
+      Fragment cool: 1 block, saves 39 bytes
+        b.md:5  @fragment cool
+        c.md:1  @fragment cool
+
+      Fragment old/not closed: unused
+
+      Fragment steps: 2 blocks, costs 29 bytes
+        b.md:1-2  @fragment steps  \{\{part:door}}
+
+      """
+    expect read_file("out/near-matches.txt") is some(report)
+      and ["at a.md:2\n", "at b.md:4-6\n", "at c.md:1\n"].all(place => report.contains(place))
+    expect run_command("update lib strict --add new --similarity 95").exit_code == 0
+    expect read_file("strict/near-matches.txt") is some(strict) and not strict.contains("a.md")
+  })
+}
+
+test "one byte takes the singular too" with scenarios {
+  with_files([("lib/manuals/a.md", "a")], () => {
+    expect run_command("update lib out").stdout.contains(" 1 byte before, 1 after\n")
+  })
+}
+
+test "update refuses a new manual that has an old one's name" with scenarios {
+  with_files([("lib/fragments/cool.md", cool), ("new/ex-200.md", cool)], () => {
+    write_file("lib/manuals/ex-200.md", "@fragment cool\n")
+    expect run_command("update lib out --add new")
+      == refused(2, "the library already has a manual named ex-200.md")
+    expect read_file("out/manuals/ex-200.md") is none
+  })
+}
+
+test "update refuses a reference to no fragment" with scenarios {
+  with_files([("lib/fragments/cool.md", cool), ("new/b.md", cool)], () => {
+    write_file("lib/manuals/a.md", "@fragment cool\n\n@fragment 0009\n")
+    expect run_command("update lib out --add new") == refused(1, "a.md:3: there's no fragment 0009")
+    expect read_file("out/manuals/b.md") is none
+  })
+}
+
+test "update refuses what expand or extract would, in the same words" with scenarios {
+  (name, text) = each(
+    ("a.md", "@fragment cool\n\n::: warning"),
+    ("a.md", "@fragment cool\n\{\{model}}"),
+    ("a.md", "- @fragment cool"),
+    ("a.md", "Set \{\{gap:3."),
+    ("a.png", "No manual."),
+  )
+
+  with_files([("lib/fragments/cool.md", cool), ("lib/manuals/b.md", "@fragment cool")], () => {
+    write_file("bad/fragments/cool.md", cool)
+    write_file("bad/manuals/{name}", text)
+    for (update, other) in [
+      ("update bad out", "expand bad out"),
+      ("update gone out", "expand gone out"),
+      ("update lib out --add bad/manuals", "extract bad/manuals out"),
+      ("update lib out --add gone", "extract gone out"),
+    ] {
+      result = run_command(update)
+      expect result.exit_code != 0 and result == run_command(other)
+    }
+
+    expect read_file("out/fragments.txt") is none
+  })
+}
+
+test "update's output has to be new, and outside both folders" with scenarios {
+  with_files([("lib/manuals/a.md", cool), ("new/b.md", cool), ("other/c.md", cool)], () => {
+    expect run_command("update lib {each("lib", "lib/out", "new", "new/out")} --add new")
+      == refused(2, "the output has to be outside the folder that's read")
+    expect run_command("update lib other") == refused(3, "couldn't save other: it already exists")
+  })
+}
+
+test "whatever fails, an updated library appears whole or not at all" with scenarios {
+  with_tool(() => {
+    expect run_command("extract in lib").exit_code == 0
+    write_file("new/ex-50.md", small.replace("0.3", "0.4"))
+    check_all_or_nothing("update lib out --add new")
+  })
+}
+
+test "two updates with the same output act as if one ran after the other" with scenarios {
+  with_files([("lib/manuals/a.md", cool), ("new/b.md", cool)], () => {
+    check_concurrent("update lib out", "update lib out --add new", busy: ["busy"])
+  })
+}
