@@ -17,8 +17,9 @@ pub data Value { name: Text, text: Text }
 // The line ending and blank lines between two blocks. Equal texts have equal ids.
 pub data Gap { size: Size, id: Size }
 
-// `gap` comes before the block, and the first block of a manual has none. `wording_size` is the
-// number of bytes outside the marked values. `wording` and `values` are indexes into the corpus.
+// `gap` comes before the block. It's none if no run may cross it, as before the first block of a
+// manual. `wording_size` is the number of bytes outside the marked values. `wording` and `values`
+// are indexes into the corpus.
 pub data Entry {
   manual: Size,
   block: markup.Block,
@@ -182,6 +183,9 @@ fn invalid_at(manual: Document, offset: Size, message: Str) -> Invalid {
   Invalid { manual: manual.name, line: manual.text[..offset].count("\n") + 1, message }
 }
 
+// The `length` blocks from the position `start` on.
+pub data Run { start: Size, length: Size }
+
 // A run of `length` blocks, with a copy at each of the positions in `starts`, which are in order.
 pub data Passage { starts: List<Size>, length: Size }
 
@@ -194,6 +198,9 @@ pub spec fn Corpus.is_run(self, start: Int, length: Int) -> Bool {
 pub spec fn Corpus.has_copies(self, passage: Passage) -> Bool {
   passage.starts.size >= 2 and every start in passage.starts { @is_run(start, passage.length) }
 }
+
+// Stops any run from going on into this block from the one above it.
+pub fn Corpus.part_above(edit self, position: Size) { @entries[position].gap = none }
 
 // Returns where a run of blocks starts and ends in its manual's text.
 pub fn Corpus.span(self, start: Size, length: Size) -> (Size, Size) {

@@ -1,4 +1,5 @@
 // Puts the steps together: from manuals to a library of fragments and references, and back.
+import big
 import ./corpus { Corpus, Document }
 import ./fragments
 import ./layout { Library }
@@ -22,23 +23,36 @@ pub fn extract(source: Corpus, min_saving: Int) -> Extraction {
     every earlier in result.shared[..i] { search.are_apart(earlier.passage, later.passage) }
   }
 
-  var shared = List<Fragment>()
-  chosen = search.choose(source, min_saving)
-  for at, passage in chosen {
-    invariant every kept in shared { chosen[..at].has(kept.passage) }
-
-    fragment = rewrite.make_fragment(source, passage, shared.size + 1)
-
-    // The search doesn't count every byte.
-    if fragment.saving(source) >= min_saving { shared.push(fragment) }
-  }
-
+  is_taken = List.filled(source.entries.size, false)
+  shared = share(source, is_taken, min_saving, big.Integer.from_int(0))
   library = Library {
     manuals: rewrite.with_references(source, shared),
     files: Map.of(shared, fragment => (fragment.name, fragment.file)),
   }
 
   Extraction { library, shared }
+}
+
+// Makes fragments of the blocks that aren't taken, and numbers them on from `last_number`.
+pub fn share(
+  source: Corpus,
+  is_taken: [Bool],
+  min_saving: Int,
+  last_number: big.Integer,
+) -> List<Fragment> {
+  var shared = List<Fragment>()
+  chosen = search.choose(source, is_taken, min_saving)
+  for at, passage in chosen {
+    invariant every kept in shared { chosen[..at].has(kept.passage) }
+
+    name = rewrite.name_of(last_number.add_int(shared.size + 1))
+    fragment = rewrite.make_fragment(source, passage, name)
+
+    // The search doesn't count every byte.
+    if fragment.saving(source) >= min_saving { shared.push(fragment) }
+  }
+
+  shared
 }
 
 // Returns all the files to save, once they've been seen to expand to the original manuals.

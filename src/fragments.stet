@@ -9,6 +9,11 @@ import ./markup { byte_order_mark }
 
 pub const keyword = "@fragment "
 
+// A name that a reference can give.
+pub type Name = Text where is_name(it)
+
+pub fn is_name(name: [u8]) -> Bool { name.size > 0 and name.all(c => marks.name_bytes.has(c)) }
+
 pub type Problem =
   | bad_reference
   | misplaced_keyword

@@ -108,8 +108,8 @@ fn update(library_folder: Path, out: Path, new_folder: Path?, options: Options) 
   (before, skipped) = folders.read_library(library_folder)
   require_manuals(before.manuals, skipped)
   manuals = with_added(extraction.expand(before), new_folder)
-  source = corpus.read(manuals)
-  updated = updating.update(before, source)
+  var source = corpus.read(manuals)
+  updated = updating.update(before, edit source, options.min_saving)
   groups = near.find_groups(source.wordings, options.similarity)
   for_editor = [reports.library_uses(source, updated), reports.near_matches(source, groups)]
   summary = reports.update_summary(source, updated, groups)

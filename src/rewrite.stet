@@ -1,4 +1,5 @@
 // Turns the chosen passages into fragments, and replaces their copies with references.
+import big
 import ./corpus { Corpus, Document, Passage }
 import ./edits { Edit }
 import ./fragments
@@ -45,12 +46,28 @@ spec fn is_whole_cut(manual: [u8], cut: Edit) -> Bool {
   markup.is_whole_span(manual, cut.start, cut.end) and fragments.is_reference_line(cut.text)
 }
 
-pub fn make_fragment(source: Corpus, passage: Passage, number: Int) -> Fragment {
+// Returns the highest of the names that are all digits, or 0. An editor's may be too long for an
+// Int.
+pub fn highest_number(names: [Text]) -> big.Integer {
+  var highest = big.Integer.from_int(0)
+  for name in names {
+    if not name.bytes.all(c => c.is_digit()) { continue }
+    number = big.Integer.parse_decimal(name) else continue
+    if number.compare(highest) > 0 { highest = number }
+  }
+
+  highest
+}
+
+pub fn name_of(number: big.Integer) -> fragments.Name {
+  number.decimal().pad_start(name_digits, '0')
+}
+
+pub fn make_fragment(source: Corpus, passage: Passage, name: fragments.Name) -> Fragment {
   proved require source.has_copies(passage)
   claim result.passage == passage and is_cut_whole(source.manuals, result.file)
   claim every line in result.references { fragments.is_reference_line(line) }
 
-  name = number.zero_pad(name_digits)
   text = source.text_of(passage.starts[0], passage.length)
   found = marks.find_all(text) catch _ { panic("the corpus has no unclosed values") }
   binding = parameters.bind(source.columns(passage))

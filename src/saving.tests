@@ -15,7 +15,7 @@ test "the saving is the number of bytes by which the files shrink" (values: Valu
   starts = List.filled_by(values.size, at => Size(at * 3))
   var meter = Meter()
   for length in [1, 2, 3, 1, 3] {
-    shared = [rewrite.make_fragment(source, Passage { starts, length }, 1)]
+    shared = [rewrite.make_fragment(source, Passage { starts, length }, "0001")]
     after = rewrite.with_references(source, shared).sum(manual => manual.text.size)
     expect meter.measure(source, starts, length)
       == texts.sum(text => text.size) - after - shared[0].file.size

@@ -31,7 +31,9 @@ type Search {
 fn comes_first(one: (Rank, Size), other: (Rank, Size)) -> Bool { one > other }
 
 // Returns the passages in the order they were chosen. Each saves at least `min_saving` bytes.
-pub fn choose(source: Corpus, min_saving: Int) -> List<Passage> {
+// `is_taken` says of each block whether it's out of bounds from the start.
+pub fn choose(source: Corpus, is_taken: [Bool], min_saving: Int) -> List<Passage> {
+  require is_taken.size == source.entries.size
   claim every passage in result { is_passage(source, passage) }
   claim every i in 0..result.size {
     every j in 0..i { are_apart(result[j], result[i]) }
@@ -42,7 +44,7 @@ pub fn choose(source: Corpus, min_saving: Int) -> List<Passage> {
   var search = Search {
     min_saving,
     openings: found,
-    is_taken: List.filled(source.entries.size, false),
+    is_taken,
     reach: List.filled(source.entries.size, 0),
     best: List.filled(count, none),
   }

@@ -1,9 +1,15 @@
+import random
 import ./samples { Block, manuals }
 
 // Shows each chosen passage as its length and the positions of its copies.
 fn chosen(texts: [Str], min_saving: Int = 1) -> List<Text> {
   documents = manuals(texts)
-  choose(corpus.read(documents), min_saving).map(passage => "{passage.length} at {passage.starts}")
+  choose_from(documents, min_saving).map(passage => "{passage.length} at {passage.starts}")
+}
+
+fn choose_from(documents: [corpus.Document], min_saving: Int) -> List<Passage> {
+  source = corpus.read(documents)
+  choose(source, List.filled(source.entries.size, false), min_saving)
 }
 
 const a = "- Isolate the drive before you open the cabinet.\n"
@@ -109,9 +115,10 @@ fn model_best(placed: [Placed], min_saving: Int) -> Passage? {
   best
 }
 
-fn model(made: [List<Block>], min_saving: Int) -> List<Passage> {
+fn model(made: [List<Block>], min_saving: Int, is_taken: [Bool] = []) -> List<Passage> {
   var placed = List<Placed>(), passages = List<Passage>()
   for manual, blocks in made { placed.append(blocks.map(block => Placed { manual, block })) }
+  for at, taken in is_taken { placed[at].is_free = not taken }
   while model_best(placed, min_saving) is some(passage) {
     for start in passage.starts {
       for at in start..start + passage.length { placed[at].is_free = false }
@@ -126,7 +133,7 @@ fn model(made: [List<Block>], min_saving: Int) -> List<Passage> {
 fn expect_same_as_model(seed: u64, min_saving: Int) {
   made = samples.copied_manuals(seed)
   documents = samples.documents_of(made)
-  expect choose(corpus.read(documents), min_saving) == model(made, min_saving)
+  expect choose_from(documents, min_saving) == model(made, min_saving)
 }
 
 test "the choice is the same as trying every run in every round" (seed: u64, extra: u8) {
@@ -136,4 +143,16 @@ test "the choice is the same as trying every run in every round" (seed: u64, ext
 test "it's the same when any saving will do" {
   set_time_limit(120s)
   for seed in 0..2000 { expect_same_as_model(u64(seed), 1) }
+}
+
+test "it's the same when some blocks are taken from the start" {
+  set_time_limit(120s)
+  for seed in 0..1000 {
+    made = samples.copied_manuals(u64(seed))
+    documents = samples.documents_of(made)
+    source = corpus.read(documents)
+    var rng = random.new(u64(seed))
+    is_taken = source.entries.map(_ => rng.below(5) == 0)
+    expect choose(source, is_taken, 1) == model(made, 1, is_taken)
+  }
 }
