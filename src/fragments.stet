@@ -89,7 +89,7 @@ pub fn file_of(body: Str) -> Text {
   "{mark}{body}{ending}"
 }
 
-fn body_of(file: Str) -> Str {
+pub fn body_of(file: Str) -> Str {
   claim is_file_of(result, file)
 
   text = file.trim_prefix(byte_order_mark)

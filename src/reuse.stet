@@ -1,0 +1,67 @@
+// Fits a fragment that's already written, and perhaps edited, to more copies of its passage.
+//
+// A *place* is the index of a mark in the fragment, and of the value that each copy has for it.
+import ./edits { Edit }
+import ./fragments { Labels }
+import ./marks { Mark }
+
+// `wording` is in the form of a block's. A reference gives the values at the places in `passed`.
+pub data Template { name: fragments.Name, wording: Text, passed: List<Size> }
+
+// Returns none if no reference could give the fragment its values. `expand` only refuses such a
+// fragment if it's used.
+pub fn template_of(name: Str, file: Str) -> Template? {
+  if not fragments.is_name(name) { return none }
+  body = fragments.body_of(file)
+  found = marks.find_all(body) catch _ { return none }
+  var first_places = Map<Text, Size>()
+  for place, mark in found {
+    if mark.kind is :parameter and not first_places.has(mark.label) {
+      first_places[mark.label] = place
+    }
+  }
+
+  // The first value of a name fills `{{name}}`, even if an editor has put `{{name#2}}` above that.
+  var passed = List<Size>(), numbering = Labels {}
+  for label, _ in first_places {
+    passed.push(try first_places.get(numbering.next(name_in(label))))
+  }
+
+  wording = marks.replace(body, found, (_, mark) => marks.parameter(name_in(mark.label)))
+  Template { name, wording, passed }
+}
+
+fn name_in(label: Str) -> Str { label.cut('#').0 }
+
+// The passage has to have this wording, and fit the fragment without widening it.
+pub fn Template.reference(self, passage: Str) -> Text {
+  values = values_in(passage)
+  fragments.reference(@name, @passed.map(place => values[place]))
+}
+
+fn values_in(passage: Str) -> List<Str> {
+  marks_in(passage).map(mark => passage[mark.start..mark.end])
+}
+
+fn marks_in(text: Str) -> List<Mark> {
+  marks.find_all(text) catch _ { panic("a fragment and its copies have no unclosed values") }
+}
+
+// Returns the file with the parameters that these new copies need, or none if it has them already.
+// The old copies needn't be read, since they all agree wherever the file has the same mark twice.
+pub fn widen(file: Str, copies: [Str]) -> Text? {
+  rows = copies.map(passage => values_in(passage))
+  var labels = Map<(Str, List<Str>), Text>(), numbering = Labels {}
+  var changes = List<Edit>(), old_labels = Set<Text>()
+  for place, mark in marks_in(file) {
+    written = file[mark.start..mark.end]
+    column = rows.map(values => values[place])
+    if mark.kind is :value and column.all(value => value == written) { continue }
+    if mark.kind is :parameter { old_labels.add(mark.label) }
+    label = labels.get_or_insert_by((written, column), () => numbering.next(name_in(mark.label)))
+    changes.push(Edit { start: mark.start, end: mark.end, text: marks.parameter(label) })
+  }
+
+  if labels.size == old_labels.size { return none }
+  edits.apply(file, changes)
+}
