@@ -220,6 +220,12 @@ pub fn Corpus.text_of(self, start: Size, length: Size) -> Str {
   @manuals[@entries[start].manual].text[from..to]
 }
 
+// Returns what's between this block and the one above it, which has to be in the same manual.
+pub fn Corpus.gap_above(self, position: Size) -> Str {
+  entry = @entries[position]
+  @manuals[entry.manual].text[@entries[position - 1].block.end..entry.block.start]
+}
+
 // Returns, for each marked value of a passage, the ids of what its copies have there.
 pub fn Corpus.columns(self, passage: Passage) -> List<parameters.Column> {
   var columns = List<parameters.Column>()

@@ -335,6 +335,147 @@ fn printing(lines: [Str; 6]) -> CommandResult {
   CommandResult { stdout }
 }
 
+const locking = """
+  ::: warning
+  Isolate the \{\{model}} and lock the main switch before you touch its brake.
+  :::
+
+  """
+
+fn locking_for(model: Str) -> Text { locking.replace("model", "model:{model}") }
+
+const notice = "Post a notice at every landing, so that nobody calls the car while you work.\n"
+
+test "a new manual uses a fragment that was renamed" with scenarios {
+  with_files(
+    [
+      ("lib/fragments/brake-warning.md", locking),
+      ("lib/manuals/a.md", "# Passenger lift\n\n@fragment brake-warning \{\{model:EX-200}}\n"),
+      ("lib/manuals/b.md", "# Freight hoist\n\n@fragment brake-warning \{\{model:EX-900}}\n"),
+      ("new/c.md", "# Dumbwaiter\n\n{locking_for("EX-50")}\nOpen the cabinet.\n"),
+    ],
+    () => {
+      expect run_command("update lib out --add new") == printing([
+        "3",
+        "1, with 3 references",
+        "361 bytes before, 281 after",
+        "0 groups",
+        "1 manual, 0 fragments, 1 reference",
+        "0 fragments",
+      ])
+      expect read_file("out/manuals/c.md")
+        == "# Dumbwaiter\n\n@fragment brake-warning \{\{model:EX-50}}\n\nOpen the cabinet.\n"
+    },
+  )
+}
+
+fn bolting(gap: Str, upper: Str, lower: Str) -> Text {
+  """
+    1. Set the air gap to \{\{{gap}}}, with a \{\{tool:feeler gauge}}.
+    2. Tighten the upper bolts to \{\{{upper}}}.
+    3. Last of all, do up both lower nuts to \{\{{lower}}}.
+
+    """
+}
+
+test "a fragment is widened for a new model, and a second update changes nothing" with scenarios {
+  with_files(
+    [
+      ("lib/fragments/0001.md", bolting("gap:0.3 mm", "torque", "torque")),
+      ("lib/manuals/a.md", "@fragment 0001 \{\{torque:45 Nm}}\n"),
+      ("lib/manuals/b.md", "@fragment 0001 \{\{torque:60 Nm}}\n"),
+      ("new/c.md", bolting("gap:0.4 mm", "torque:70 Nm", "torque:20 Nm")),
+    ],
+    () => {
+      (references, size) = ("1, with 3 references", "525 bytes before, 350 after")
+      expect run_command("update lib out --add new") == printing([
+        "3",
+        references,
+        size,
+        "0 groups",
+        "1 manual, 0 fragments, 1 reference",
+        "1 fragment",
+      ])
+      expect read_file("out/fragments/0001.md") == bolting("gap", "torque", "torque#2")
+      expect read_file("out/fragments.txt") == """
+        Fragment 0001: 3 blocks, saves 175 bytes, widened
+          a.md:1-3  @fragment 0001 \{\{gap:0.3 mm}} \{\{torque:45 Nm}} \{\{torque:45 Nm}}
+          b.md:1-3  @fragment 0001 \{\{gap:0.3 mm}} \{\{torque:60 Nm}} \{\{torque:60 Nm}}
+          c.md:1-3  @fragment 0001 \{\{gap:0.4 mm}} \{\{torque:70 Nm}} \{\{torque:20 Nm}}
+
+        """
+      expect run_command("update out again") == printing([
+        "3",
+        references,
+        size,
+        "0 groups",
+        "0 manuals, 0 fragments, 0 references",
+        "0 fragments",
+      ])
+      for name in ["fragments/0001.md", "manuals/a.md", "manuals/b.md", "manuals/c.md"] {
+        expect read_file("again/{name}") == read_file("out/{name}")
+      }
+    },
+  )
+}
+
+test "update shares what editors wrote, and keeps an unused fragment" with scenarios {
+  with_files(
+    [
+      ("lib/fragments/0002.md", locking),
+      ("lib/fragments/0007.md", "Oil the guide rails once a year.\n"),
+      ("lib/manuals/a.md", "@fragment 0002 \{\{model:EX-200}}\n\n{notice}"),
+      ("lib/manuals/b.md", "{notice}\n{locking_for("EX-900")}"),
+    ],
+    () => {
+      expect run_command("update lib out") == printing([
+        "2",
+        "3, with 4 references",
+        "352 bytes before, 297 after",
+        "0 groups",
+        "0 manuals, 1 fragment, 3 references",
+        "0 fragments",
+      ])
+      expect read_file("out/fragments.txt") == """
+        Fragment 0002: 1 block, saves 41 bytes
+          a.md:1-3  @fragment 0002 \{\{model:EX-200}}
+          b.md:3-5  @fragment 0002 \{\{model:EX-900}}
+
+        Fragment 0007: unused
+
+        Fragment 0008: 1 block, saves 47 bytes, new
+          a.md:5  @fragment 0008
+          b.md:1  @fragment 0008
+
+        """
+    },
+  )
+}
+
+test "the largest old fragment goes first, whatever --min-saving is" with scenarios {
+  measure = "Measure between all three phases to see that none is live.\n"
+  with_files(
+    [
+      ("lib/fragments/0001.md", locking),
+      ("lib/fragments/0002.md", "{locking}\n{measure}"),
+      ("lib/manuals/a.md", "@fragment 0001 \{\{model:EX-200}}\n\n{notice}"),
+      ("lib/manuals/b.md", "@fragment 0002 \{\{model:EX-900}}\n"),
+      ("new/c.md", "{locking_for("EX-50")}\n{measure}\n{notice}"),
+    ],
+    () => {
+      expect run_command("update lib out --add new --min-saving 500") == printing([
+        "3",
+        "2, with 3 references",
+        "569 bytes before, 493 after",
+        "0 groups",
+        "1 manual, 0 fragments, 1 reference",
+        "0 fragments",
+      ])
+      expect read_file("out/manuals/c.md") == "@fragment 0002 \{\{model:EX-50}}\n\n{notice}"
+    },
+  )
+}
+
 test "update shares neither the inside of a box nor other wording" with scenarios {
   (boxed, reworded) = ("::: caution\n{cool}:::\n", cool.replace("linings", "shoes"))
   with_files([("lib/fragments/cool.md", cool), ("lib/manuals/a.md", "@fragment cool\n")], () => {

@@ -49,3 +49,41 @@ test "a block is free beside a reference that ends or begins with blank lines" {
   expect updated([text], [("note", "\nNote.\n\n")]).manuals
     == manuals(["@fragment 0001\n@fragment note\n@fragment 0001\n"])
 }
+
+test "the largest file goes first, and then the first name" {
+  files: List<(Str, Str)> = [("z", a), ("y", a), ("x", b), ("long", b + a)]
+  expect updated([a + b + a, b], files).manuals
+    == manuals(["@fragment y\n@fragment long\n", "@fragment x\n"])
+}
+
+test "a fragment's copies are taken from the top down, and within one manual" {
+  expect updated([a + a + a, a], [("two", a + a)]).manuals
+    == manuals(["@fragment two\n@fragment 0001\n", "@fragment 0001\n"])
+}
+
+test "an old fragment is used however little it saves, but only for its exact wording" {
+  texts = ["# Go\n- a", "# Go\n\n- a", "# Go\r\n- a", "# Go\n- a\n\n  b", "- b\n  # Go\n- a"]
+  expect updated(texts, [("go", "# Go\n- a\n"), ("spaced", "# Go\n- a\n\n")]).manuals
+    == manuals(["@fragment go", texts[1], texts[2], texts[3], texts[4]])
+}
+
+test "an old fragment doesn't reach across a reference either" {
+  text = "{a}@fragment space\n{b}"
+  expect updated([text], [("space", ""), ("both", "{a}\n{b}")]).manuals == manuals([text])
+}
+
+test "a fragment is used where its values make it whole blocks, and nowhere else" {
+  file = "``` \{\{key}}\n{a}```\n{b}```\n"
+  texts = [file.replace("key", "key:`"), file.replace("key", "key:x") + "```\n"]
+  expect updated([texts[0], texts[1]], [("keys", file)]).manuals
+    == manuals(["@fragment keys \{\{key:`}}\n", texts[1]])
+}
+
+test "widening reaches an old reference in a listing, and only then is one rewritten" {
+  listed = "```\n@fragment set  \{\{b:1}} \n```\n"
+  files: List<(Str, Str)> = [("set", `Set {{a:1}} and {{b}}.`)]
+  expect updated([listed, `Set {{a:1}} and {{b:2}}.`], files).manuals
+    == manuals([listed, `@fragment set {{b:2}}`])
+  expect updated([listed, `Set {{a:2}} and {{b:1}}.`], files).manuals
+    == manuals(["```\n@fragment set \{\{a:1}} \{\{b:1}}\n```\n", `@fragment set {{a:2}} {{b:1}}`])
+}
