@@ -14,6 +14,8 @@ WORDS = ["".join(rng.choices("aeioubcdfglmnprst", k=rng.randint(2, 9))) for _ in
 WEIGHTS = list(itertools.accumulate(1 / rank for rank in range(1, len(WORDS) + 1)))
 VALUE = re.compile(r"\{\{(\w+):.*?\}\}")
 
+MARK = re.compile(r"\{\{(\w+).*?\}\}")
+
 
 def sentence():
     words = rng.choices(WORDS, cum_weights=WEIGHTS, k=rng.randint(5, 40))
@@ -73,13 +75,22 @@ def check(name, manuals, largest_share):
         subprocess.run([os.environ["PROGRAM"], *arguments], cwd=top, check=True, timeout=300)
     print(f"{name}: {sum(map(len, manuals)):,} bytes in {time.time() - started:.1f} s", flush=True)
 
-    fragments = {path.stem: path.read_text()[:-1] for path in top.glob("library/fragments/*")}
+    for at, text in enumerate(manuals):
+        assert (top / "back" / f"{at}.md").read_text() == text
+    check_library(top / "library", manuals, largest_share)
+
+
+def fragments_in(library):
+    return {path.stem: path.read_text()[:-1] for path in library.glob("fragments/*")}
+
+
+def check_library(library, manuals, largest_share):
+    fragments = fragments_in(library)
     size = sum(map(len, fragments.values()))
     for at, text in enumerate(manuals):
-        rewritten = (top / "library" / "manuals" / f"{at}.md").read_text()
+        rewritten = (library / "manuals" / f"{at}.md").read_text()
         size += len(rewritten)
         assert expanded(rewritten, fragments) == text
-        assert (top / "back" / f"{at}.md").read_text() == text
         assert not re.search(r"(?m)^@fragment.*\n\n ", rewritten), "an item was cut"
     for text in fragments.values():
         assert not text.startswith(" "), "an item was cut"
@@ -87,8 +98,40 @@ def check(name, manuals, largest_share):
     assert size <= largest_share * sum(map(len, manuals)), size
 
 
-check("copied", copied_manuals(60, 250), 0.3)
+def check_update(name, manuals, old_count, largest_share):
+    """Extracts the first manuals, and adds the rest with another voltage. Then updates again."""
+    top = pathlib.Path(name)
+    manuals = manuals[:old_count] + [text.replace("volts:24", "volts:48") for text in manuals[old_count:]]
+    for at, text in enumerate(manuals):
+        folder = top / ("in" if at < old_count else "new")
+        folder.mkdir(parents=True, exist_ok=True)
+        (folder / f"{at}.md").write_text(text)
+
+    for arguments in ("extract in old", "update old library --add new", "update library again"):
+        started = time.time()
+        subprocess.run([os.environ["PROGRAM"], *arguments.split()], cwd=top, check=True, timeout=60)
+        print(f"{name}: {arguments} in {time.time() - started:.1f} s", flush=True)
+
+    check_library(top / "library", manuals, largest_share)
+    old, new = fragments_in(top / "old"), fragments_in(top / "library")
+    for fragment, text in old.items():
+        assert MARK.sub(r"<\1>", new[fragment]) == MARK.sub(r"<\1>", text)
+    for at in range(old_count):
+        before, after = (
+            re.findall(r"(?m)^@fragment (\d+)", (top / library / "manuals" / f"{at}.md").read_text())
+            for library in ("old", "library")
+        )
+        assert [fragment for fragment in after if fragment in old] == before
+    assert fragments_in(top / "again") == new
+
+
+copied = copied_manuals(60, 250)
+check("copied", copied, 0.3)
 whole = "\n\n".join(block() for _ in range(20_000))
 check("identical", [whole.replace("@", f"EX-{at}") for at in range(5)], 0.21)
 check("one-step", ["- Check that the landing door on this floor locks.\n" * 3000], 0.03)
 check("unrelated", ["\n\n".join(block() for _ in range(3000)) for _ in range(20)], 1)
+check_update("one-added", copied, 59, 0.3)
+check_update("most-added", copied, 10, 0.3)
+check_update("identical-added", [whole.replace("@", f"EX-{at}") for at in range(5)], 2, 0.25)
+check_update("one-step-added", ["- Check that the landing door on this floor locks.\n" * 3000] * 3, 1, 0.03)
