@@ -200,7 +200,11 @@ pub spec fn Corpus.has_copies(self, passage: Passage) -> Bool {
 }
 
 // Stops any run from going on into this block from the one above it.
-pub fn Corpus.part_above(edit self, position: Size) { @entries[position].gap = none }
+pub fn Corpus.part_above(edit self, position: Size) {
+  claim @manuals == old @manuals
+
+  @entries[position].gap = none
+}
 
 // Returns where a run of blocks starts and ends in its manual's text.
 pub fn Corpus.span(self, start: Size, length: Size) -> (Size, Size) {

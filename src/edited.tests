@@ -86,7 +86,8 @@ fn draw_body(edit rng: Rng, passage: Str) -> (Text, List<Text>) {
       // A parameter's number needn't follow its place in the fragment.
       at = if rng.below(4) == 0 { 0 } else { passed.size }
       passed.insert(at, value)
-      sources = sources.map(source => source.map(index => Size(if at == 0 { index + 1 } else { index })))
+      sources =
+        sources.map(source => source.map(index => Size(if at == 0 { index + 1 } else { index })))
       sources.push(at)
     }
   }

@@ -49,5 +49,39 @@ pub fn apply(text: Str, edits: [Edit]) -> Text {
   edited
 }
 
+// Returns the edits that turn the edited text back into this one.
+pub fn undoing(text: Str, edits: [Edit]) -> List<Edit> {
+  claim result.size == edits.size
+  claim every at, change in edits {
+    change.end <= text.size and result[at].text == text[change.start..change.end]
+  }
+
+  claim if apply(text, edits) returns edited { turn(result, edited, text) }
+
+  spec edited = edited_part(text, edits) + text.bytes[min(end_of(edits), text.size)..]
+  var undone = List<Edit>(), done = 0, end = 0
+  for at, next in edits {
+    invariant undone.size == at and done == end_of(edits[..at]) and end == end_of(undone)
+    invariant done <= text.size and end == edited_part(text, edits[..at]).size
+    invariant are_apart(undone, end)
+    invariant edited_part(edited, undone) == text.bytes[..done]
+
+    proof begins_the_same(text, edits, at + 1)
+    start = end + text[done..next.start].size
+    end = start + next.text.size
+    undone.push(Edit { start, end, text: text[next.start..next.end] })
+    done = next.end
+  }
+
+  undone
+}
+
+proof fn begins_the_same(text: [u8], edits: [Edit], count: Int) {
+  require 0 <= count <= edits.size
+  claim edited_part(text, edits).starts_with(edited_part(text, edits[..count]))
+
+  if count < edits.size { begins_the_same(text, edits[..edits.size - 1], count) }
+}
+
 expect apply("a b c", [Edit { start: 0, end: 1, text: "xy" }, Edit { start: 2, end: 4, text: "" }])
   == "xy c"

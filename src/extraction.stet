@@ -40,6 +40,16 @@ pub fn share(
   min_saving: Int,
   last_number: big.Integer,
 ) -> List<Fragment> {
+  claim every fragment in result {
+    source.has_copies(fragment.passage)
+      and rewrite.is_cut_whole(source.manuals, fragment.file)
+      and every line in fragment.references { fragments.is_reference_line(line) }
+  }
+
+  claim every i, later in result {
+    every earlier in result[..i] { search.are_apart(earlier.passage, later.passage) }
+  }
+
   var shared = List<Fragment>()
   chosen = search.choose(source, is_taken, min_saving)
   for at, passage in chosen {
@@ -78,7 +88,7 @@ pub fn expands_to(files: [Document], originals: [Document]) -> Bool {
   expanded == originals
 }
 
-spec fn are_expansions(library: Library, whole: [Document]) -> Bool {
+pub spec fn are_expansions(library: Library, whole: [Document]) -> Bool {
   whole.size == library.manuals.size and every at, manual in library.manuals {
     whole[at].name == manual.name
       and fragments.is_expansion(manual.text, library.files, whole[at].text)

@@ -49,6 +49,8 @@ data Reference { name: Str, arguments: Map<Text, Str> }
 pub data Labels { uses: Map<Text, Int> = Map() }
 
 pub fn Labels.next(edit self, name: Str) -> Text {
+  claim if marks.is_label(name) { marks.is_label(result) }
+
   edit count = @uses.get_or_insert(name, 0)
   count += 1
   if count == 1 { name } else { "{name}#{count}" }
@@ -72,6 +74,7 @@ spec fn is_keyword_at(text: [u8], at: Int) -> Bool {
 pub fn reference(name: Str, values: [Str]) -> Text {
   proved require not name.has('\n') and every value in values { not value.has('\n') }
   claim is_reference_line(result)
+  claim if is_name(name) { names(result, name) }
 
   var line = "{keyword}{name}"
   for value in values { line.add(" {value}") }
@@ -156,7 +159,7 @@ spec fn expands(manual: [u8], files: Map<Text, Text>, change: Edit) -> Bool {
     }
 }
 
-spec fn names(line: [u8], name: [u8]) -> Bool {
+pub spec fn names(line: [u8], name: [u8]) -> Bool {
   line.starts_with(keyword)
     and name == line[keyword.size..line.skip(keyword.size, marks.name_bytes)]
 }
@@ -209,18 +212,24 @@ pub data Use { name: Text, cut: Edit, line: Int }
 
 // Returns a manual's references, from the top down. The manual has to expand.
 pub fn uses_in(manual: Str, files: Map<Text, Text>) -> List<Use> {
+  claim every use in result { names(use.cut.text, use.name) }
+
+  // Putting them back gives the manual again, so none is missed.
+  claim if expand(manual, files) returns whole {
+    edits.turn(result.map(use => use.cut), whole, manual)
+  }
+
   passages = passages_for(manual, files) catch _ { panic("the manual expands") }
-  var uses = List<Use>(), done = 0, end = 0, line = 1
-  for passage in passages {
-    kept = manual[done..passage.start]
-    start = end + kept.size
-    end = start + passage.text.size
-    line += kept.count("\n")
-    text = manual[passage.start..passage.end]
-    name = text[keyword.size..text.skip(keyword.size, marks.name_bytes)]
-    uses.push(Use { name, cut: Edit { start, end, text }, line })
-    line += passage.text.count("\n")
-    done = passage.end
+  cuts = edits.undoing(manual, passages)
+  var uses = List<Use>(), done = 0, line = 1
+  for at, cut in cuts {
+    invariant uses.map(use => use.cut) == cuts[..at]
+
+    line += manual[done..passages[at].start].count("\n")
+    name = cut.text[keyword.size..cut.text.skip(keyword.size, marks.name_bytes)]
+    uses.push(Use { name, cut, line })
+    line += passages[at].text.count("\n")
+    done = passages[at].end
   }
 
   uses

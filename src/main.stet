@@ -103,6 +103,31 @@ fn expand(library_folder: Path, out: Path) {
 }
 
 fn update(library_folder: Path, out: Path, new_folder: Path?, options: Options) {
+  // The files that are saved have passed the check that they expand to the old library's whole
+  // manuals, and those that are added.
+  claim before with_added(old_manuals, _) {
+    last folders.read_library returned (old_library, _)
+      and extraction.are_expansions(old_library, old_manuals)
+  }
+
+  claim before folders.save_documents(_, files) {
+    last with_added returned whole and extraction.expands_to(files, whole)
+  }
+
+  // The library that they're made from keeps the old fragments and references, and cuts no block.
+  claim before extraction.checked_files(library, _, _) {
+    last folders.read_library returned (old_library, _)
+      and last with_added returned whole
+      and updating.builds_on(old_library, library, whole, updating.old_uses(old_library, whole))
+  }
+
+  claim before folders.save_documents(folder, _) {
+    io.is_within(folder, library_folder) returned false
+      and if new_folder is some(added) { io.is_within(folder, added) returned false }
+  }
+
+  claim folders.save_documents.calls.size <= 1
+
   require_apart(library_folder, out)
   if new_folder is some(folder) { require_apart(folder, out) }
   (before, skipped) = folders.read_library(library_folder)
@@ -123,6 +148,12 @@ fn update(library_folder: Path, out: Path, new_folder: Path?, options: Options) 
 
 // Returns the old manuals and any that are in the folder, in order of their names.
 fn with_added(take manuals: List<corpus.Document>, new_folder: Path?) -> List<corpus.Document> {
+  claim if succeeds and new_folder is none { result == old manuals }
+  claim if succeeds and new_folder is some(added) {
+    last folders.read_manuals(added) returned found
+      and is_permutation(result, old manuals + found.documents)
+  }
+
   folder = new_folder else return manuals
   contents = folders.read_manuals(folder)
   require_manuals(contents.documents, contents.skipped)

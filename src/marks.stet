@@ -45,6 +45,10 @@ pub spec fn is_parameter(written: [u8]) -> Bool {
     and every at in 2..written.size - 2 { is_in_name(written[at]) or written[at] == '#' }
 }
 
+pub spec fn is_label(label: [u8]) -> Bool {
+  label.size > 0 and is_letter(label[0]) and every c in label { is_in_name(c) or c == '#' }
+}
+
 pub spec fn has_no_parameter(text: [u8]) -> Bool {
   every at in 0..text.size { not is_parameter_at(text, at) }
 }
@@ -88,6 +92,9 @@ pub fn find_all(text: Str) -> List<Mark> {
   }
 
   claim if succeeds { lists_parameters(text, result, text.size) }
+  claim if succeeds {
+    every mark in result { is_label(mark.label) }
+  }
 
   var found = List<Mark>(), at = 0
   while text.bytes[at..].find('{') is some(distance) {
@@ -107,6 +114,7 @@ pub fn find_all(text: Str) -> List<Mark> {
 
 fn mark_at(text: Str, start: Size) -> Mark? {
   claim if succeeds and result is some(mark) { mark.start == start and is_mark(text, mark) }
+  claim if succeeds and result is some(mark) { is_label(mark.label) }
   claim if succeeds and is_parameter_at(text, start) { result?.kind == :parameter }
 
   rest = try text.bytes[start..].strip_prefix("\{\{")
@@ -140,7 +148,11 @@ fn value_end(text: [u8], from: Size) -> Size? {
   none
 }
 
-pub fn parameter(label: Str) -> Text { "\{\{{label}}}" }
+pub fn parameter(label: Str) -> Text {
+  claim if is_label(label) { is_parameter(result) }
+
+  "\{\{{label}}}"
+}
 
 // Returns the text with each mark replaced by what `replacement` gives for it and its index.
 pub fn replace<E>(text: Str, found: [Mark], replacement: fn(Size, Mark) -> Text fails E) -> Text {

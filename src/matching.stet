@@ -6,11 +6,18 @@ import ./corpus { Corpus, Run }
 
 // Returns all the runs that have each wording and no taken block, in order. They may overlap.
 pub fn find_runs(source: Corpus, is_taken: [Bool], wordings: [Text]) -> Map<Text, List<Run>> {
+  claim every _, found in result { are_runs(source, found) }
+
   sorted = Set.of(wordings).keys().sorted()
   var runs = List.filled(sorted.size, List<Run>())
   for start in 0..source.entries.size {
+    invariant every found in runs { are_runs(source, found) }
+
     var prefix = Prefix { size: 0, first: 0, end: sorted.size }, length = 0
     while prefix.first < prefix.end and can_add(source, is_taken, start, length) {
+      invariant every found in runs { are_runs(source, found) }
+      invariant length == 0 or source.is_run(start, length)
+
       if length > 0 { prefix.add(sorted, source.gap_above(start + length)) }
       prefix.add(sorted, source.wordings[source.entries[start + length].wording].text)
       length += 1
@@ -21,6 +28,10 @@ pub fn find_runs(source: Corpus, is_taken: [Bool], wordings: [Text]) -> Map<Text
   }
 
   Map.of_pairs(List.filled_by(sorted.size, at => (sorted[at], runs[at])))
+}
+
+spec fn are_runs(source: Corpus, runs: [Run]) -> Bool {
+  every run in runs { source.is_run(run.start, run.length) }
 }
 
 fn can_add(source: Corpus, is_taken: [Bool], start: Size, length: Size) -> Bool {
@@ -40,6 +51,8 @@ fn Prefix.add(edit self, sorted: [Text], more: [u8]) {
 
 // Takes each of these runs that's still free, from the top down, and returns those.
 pub fn take_free(edit is_taken: List<Bool>, runs: [Run]) -> List<Run> {
+  claim every run in result { runs.has(run) }
+
   var taken = List<Run>()
   for run in runs {
     if is_taken[run.start..run.start + run.length].has(true) { continue }

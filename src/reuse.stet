@@ -4,6 +4,7 @@
 import ./edits { Edit }
 import ./fragments { Labels }
 import ./marks { Mark }
+import ./rewrite
 
 // `wording` is in the form of a block's. A reference gives the values at the places in `passed`.
 pub data Template { name: fragments.Name, wording: Text, passed: List<Size> }
@@ -11,6 +12,8 @@ pub data Template { name: fragments.Name, wording: Text, passed: List<Size> }
 // Returns none if no reference could give the fragment its values. `expand` only refuses such a
 // fragment if it's used.
 pub fn template_of(name: Str, file: Str) -> Template? {
+  claim if result is some(template) { template.name == name }
+
   if not fragments.is_name(name) { return none }
   body = fragments.body_of(file)
   found = marks.find_all(body) catch _ { return none }
@@ -35,6 +38,8 @@ fn name_in(label: Str) -> Str { label.cut('#').0 }
 
 // The passage has to have this wording, and fit the fragment without widening it.
 pub fn Template.reference(self, passage: Str) -> Text {
+  claim fragments.is_reference_line(result) and fragments.names(result, @name)
+
   values = values_in(passage)
   fragments.reference(@name, @passed.map(place => values[place]))
 }
@@ -44,16 +49,34 @@ fn values_in(passage: Str) -> List<Str> {
 }
 
 fn marks_in(text: Str) -> List<Mark> {
+  claim every mark in result { marks.is_mark(text, mark) and marks.is_label(mark.label) }
+
   marks.find_all(text) catch _ { panic("a fragment and its copies have no unclosed values") }
+}
+
+// Says whether a fragment's file is as it was, but for parameters in place of some of its marks.
+pub spec fn keeps_wording(file: [u8], wider: [u8]) -> Bool {
+  wider == file or any changes: List<Edit> {
+    edits.turn(changes, file, wider) and every change in changes { is_relabeling(file, change) }
+  }
+}
+
+spec fn is_relabeling(file: [u8], change: Edit) -> Bool {
+  rewrite.is_at_mark(file, change) and marks.is_parameter(change.text)
 }
 
 // Returns the file with the parameters that these new copies need, or none if it has them already.
 // The old copies needn't be read, since they all agree wherever the file has the same mark twice.
 pub fn widen(file: Str, copies: [Str]) -> Text? {
+  claim if result is some(wider) { keeps_wording(file, wider) }
+
   rows = copies.map(passage => values_in(passage))
   var labels = Map<(Str, List<Str>), Text>(), numbering = Labels {}
   var changes = List<Edit>(), old_labels = Set<Text>()
   for place, mark in marks_in(file) {
+    invariant every change in changes { is_relabeling(file, change) }
+    invariant every _, label in labels { marks.is_label(label) }
+
     written = file[mark.start..mark.end]
     column = rows.map(values => values[place])
     if mark.kind is :value and column.all(value => value == written) { continue }

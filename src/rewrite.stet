@@ -31,7 +31,7 @@ spec fn holds(file: [u8], passage: [u8]) -> Bool {
   }
 }
 
-spec fn is_at_mark(text: [u8], change: Edit) -> Bool {
+pub spec fn is_at_mark(text: [u8], change: Edit) -> Bool {
   change.end <= text.size and marks.is_braced(text[change.start..change.end])
 }
 
@@ -42,7 +42,7 @@ pub spec fn keeps_blocks_whole(original: [u8], rewritten: [u8]) -> Bool {
   }
 }
 
-spec fn is_whole_cut(manual: [u8], cut: Edit) -> Bool {
+pub spec fn is_whole_cut(manual: [u8], cut: Edit) -> Bool {
   markup.is_whole_span(manual, cut.start, cut.end) and fragments.is_reference_line(cut.text)
 }
 
