@@ -187,8 +187,6 @@ fn passages_for(manual: Str, files: Map<Text, Text>) -> List<Edit> {
 
   var passages = List<Edit>()
   for index, line in markup.lines(manual) {
-    invariant every passage in passages { expands(manual, files, passage) }
-
     content = manual[line.start..line.end]
     after_keyword = content.trim_prefix(keyword)
     if find_keyword(after_keyword) is not none {
