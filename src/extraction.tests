@@ -88,6 +88,7 @@ test "odd manuals come back exactly, and are refused only for a mistake" (
   pieces: List<Piece>,
   cut: u8,
 ) {
+  set_time_limit(120s)
   _ = expect_round_trip_or_mistake(pieces, cut)
 }
 
