@@ -16,9 +16,9 @@ pub data Update { library: Library, uses: List<List<Use>>, changes: Changes }
 // What's different from the old library.
 pub data Changes {
   added_manuals: Int,
-  added_references: Int = 0,
-  added_fragments: Set<Text> = Set(),
-  widened: Set<Text> = Set(),
+  added_references: Int,
+  added_fragments: Set<Text>,
+  widened: Set<Text>,
 }
 
 // The new library's fragments so far. `added` has each manual's new references, in no order.
