@@ -37,6 +37,18 @@ expect_exit 0 "$PROGRAM" expand library empty
 expect_text empty/a.md 'Lock out the {{model:EX-200}}'
 expect_text 'empty/de/Prüfung 1.txt' 'Lock out the {{model:EX-900}}'
 
+# An update reads the folder that --add names, and keeps the edit.
+mkdir new
+printf "$warning" EX-50 | sed 's/Isolate/Lock out/' > new/b.md
+expect_exit 0 "$PROGRAM" update --add new library updated
+expect_text updated/manuals/b.md '@fragment 0001 {{model:EX-50}}'
+diff -r library/fragments updated/fragments
+expect_exit 0 "$PROGRAM" expand updated all
+cp new/b.md empty
+diff -r empty all
+ln -s new way
+expect_exit 2 "$PROGRAM" update library way/out --add new
+
 # Nothing is overwritten, and no link is followed out of the manuals' folder.
 expect_exit 3 "$PROGRAM" expand library in
 diff -r in back
