@@ -33,7 +33,8 @@
 - A fragment may hold some of a list's items, and may begin or end with a heading. It never holds a
   reference, and text that's repeated inside two different items or boxes isn't shared.
 - The blank lines inside a passage have to match, as do the names of its marked values.
-- Two places share a parameter if they have the same value as each other in every copy.
+- In a new fragment, two places share a parameter if they have the same value as each other in every
+  copy.
 - Near matches are between single blocks, whether or not those went into fragments. They're grouped
   by chains of likeness, and their line numbers are those of the original manuals.
 - An accent is the same whether it's typed with its letter or after it, when near matches are
