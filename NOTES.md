@@ -1,9 +1,9 @@
 # Notes
 
 ## Open questions about the spec
-- **Should `update` use a fragment whose file has a blank line before or after its passage?** Taken
-  as no. A run of blocks has no blank line at either end, so the two differ outside their marked
-  values. The fragment and its old references are kept, and a new fragment may repeat its wording.
+- **With `--by-section`, should a box or a list item be shared if it has a heading inside it?**
+  Taken as no. To part it above the heading would break rule 2, and to share it whole would break
+  rule 11. So it stays in each manual, and what's above and below it is still shared.
 
 ## Rules that must always hold
 1. Expanding the references gives me back every manual, byte for byte.
@@ -21,6 +21,7 @@
    its place and names the same fragment.
 10. No reference that an update adds begins or ends partway through a list item or a box, or stands
     for different wording, however the library was edited.
+11. With `--by-section`, no new fragment has a heading anywhere but on its first line.
 
 ## Other rules
 - A saving is the bytes of the copies, less those of the fragment and the references. Passages are
@@ -32,6 +33,8 @@
   down.
 - A fragment may hold some of a list's items, and may begin or end with a heading. It never holds a
   reference, and text that's repeated inside two different items or boxes isn't shared.
+- A heading line may be indented, and needs a space or a tab and then a title after its `#`s. So
+  `#5 bolts`, a bare `#` and `- # Title` start no section, and nor does any line of a listing.
 - The blank lines inside a passage have to match, as do the names of its marked values.
 - In a new fragment, two places share a parameter if they have the same value as each other in every
   copy.
