@@ -84,6 +84,18 @@ pub fn parse(text: Str) -> List<Block> {
   })
 }
 
+// Returns where each heading line starts, even one in a box or an item. A listing has none.
+pub fn headings(text: Str) -> List<Size> {
+  var starts = List<Size>(), open = Enclosures {}
+  for index, line in lines(text) {
+    content = text[line.start..line.end].trim()
+    if open.listing is none and is_heading(content) { starts.push(line.start) }
+    _ = open.read(content, index + 1)
+  }
+
+  starts
+}
+
 // Says whether a cut just before this row, with `group` above it, would split a box or an item.
 spec fn splits(group: Group, rows: [Row], at: Int) -> Bool {
   is_in_item = rows[at].indent > rows[group.first].indent
