@@ -5,6 +5,7 @@ import ./fragments
 import ./layout { Library }
 import ./rewrite { Fragment }
 import ./search
+import ./sections
 
 pub data Extraction { library: Library, shared: List<Fragment> }
 
@@ -17,13 +18,14 @@ pub spec fn cuts_no_block(library: Library, originals: [Document]) -> Bool {
     and every _, file in library.files { rewrite.is_cut_whole(originals, file) }
 }
 
-pub fn extract(source: Corpus, min_saving: Int) -> Extraction {
-  claim cuts_no_block(result.library, source.manuals)
+pub fn extract(edit source: Corpus, min_saving: Int, by_section: Bool) -> Extraction {
+  claim source.manuals == old source.manuals and cuts_no_block(result.library, source.manuals)
   claim every i, later in result.shared {
     every earlier in result.shared[..i] { search.are_apart(earlier.passage, later.passage) }
   }
 
-  is_taken = List.filled(source.entries.size, false)
+  var is_taken = List.filled(source.entries.size, false)
+  if by_section { sections.divide(edit source, edit is_taken) }
   shared = share(source, is_taken, min_saving, big.Integer.from_int(0))
   library = Library {
     manuals: rewrite.with_references(source, shared),

@@ -4,8 +4,13 @@ import ./outlines
 import ./plain_marks
 import ./samples { manuals }
 
-fn expect_round_trip(documents: [Document], source: Corpus) {
-  extraction = extract(source, 1)
+fn extracted(documents: [Document], min_saving: Int = 1, by_section: Bool = false) -> Extraction {
+  var source = corpus.read(documents)
+  extract(edit source, min_saving, by_section)
+}
+
+fn expect_round_trip(documents: [Document], source: Corpus, by_section: Bool = false) {
+  extraction = extracted(documents, 1, by_section)
   expect expand(layout.library_in(checked_files(extraction.library, [], documents))) == documents
   for fragment in extraction.shared {
     // With the values left out, every copy reads exactly as the fragment does.
@@ -31,7 +36,7 @@ fn without_values(text: Str) -> Text {
 
 test "copied manuals come back exactly" (seed: u64) {
   documents = samples.documents_of(samples.copied_manuals(seed))
-  expect_round_trip(documents, corpus.read(documents))
+  expect_round_trip(documents, corpus.read(documents), by_section: each(false, true))
 }
 
 // An @ stands for a value, which differs from one manual to the next.
@@ -117,7 +122,7 @@ fn drawn_tables(seed: u64) -> List<Document> {
 
 // Returns by how many bytes the files shrink, and the number of fragments.
 fn shrinkage(documents: [Document], min_saving: Int) -> (Int, Size) {
-  library = extract(corpus.read(documents), min_saving).library
+  library = extracted(documents, min_saving).library
   after = layout.files_of(library).sum(file => file.text.size)
   (documents.sum(manual => manual.text.size) - after, library.files.size)
 }
@@ -140,7 +145,7 @@ test "how an editor begins and ends a fragment's file changes no manual" (seed: 
   (mark, ending) = (each("", "\u{feff}"), each("", "\n", "\r\n"))
   drawn = outlines.draw(seed)
   documents = manuals(drawn.map(outline => outline.text[..]))
-  var library = extract(corpus.read(documents), 1).library
+  var library = extracted(documents).library
   library.files =
     Map.of_pairs(library.files.map((name, file) => (name, saved_again(file, mark, ending))))
   expect expand(library) == documents
@@ -184,11 +189,14 @@ fn replaced_spans(rewritten: Str, files: Map<Text, Text>) -> List<(Size, Size)> 
 
 test "no fragment begins or ends inside an item or a box" {
   set_time_limit(120s)
+
+  // Less is shared by section, since many drawn items and boxes have a heading inside.
+  (by_section, seeds) = each((false, 300), (true, 400))
   var references = 0
-  for seed in 0..300 {
+  for seed in 0..seeds {
     drawn = outlines.draw(u64(seed))
     documents = manuals(drawn.map(outline => outline.text[..]))
-    library = extract(corpus.read(documents), 1).library
+    library = extracted(documents, by_section: by_section).library
     for at, outline in drawn {
       for (start, end) in replaced_spans(library.manuals[at].text, library.files) {
         expect outline.blocks.any(block => block.0 == start)
@@ -228,7 +236,7 @@ const mistakes: List<Text> = [
 fn drawn_library(seed: u64) -> Library {
   drawn = outlines.draw(seed)
   documents = manuals(drawn.map(outline => outline.text[..]))
-  extract(corpus.read(documents), 1).library
+  extracted(documents).library
 }
 
 test "a mistake in a library's manual is refused at its own line" (seed: u64) {
@@ -307,7 +315,7 @@ test "a passage that only looks open in its fragment's file comes back" {
   text = "@\n\n{opening}\n{Piece.sentence.text}\n"
   documents = manuals([text.replace("@", "A"), text.replace("@", "B")])
   source = corpus.read(documents)
-  expect extract(source, 1).shared.size == 1
+  expect extracted(documents).shared.size == 1
   expect_round_trip(documents, source)
 }
 

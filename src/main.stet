@@ -1,4 +1,4 @@
-// passages extract MANUALS OUT
+// passages extract MANUALS OUT [--by-section]
 // passages expand LIBRARY OUT
 // passages update LIBRARY OUT [--add MANUALS]
 import cli
@@ -20,6 +20,7 @@ type Command =
 data Options {
   min_saving: Bytes = 1,          // make a fragment only if it saves this much
   similarity: near.Percent = 75,  // list blocks that share this much of their words
+  by_section: Bool,               // keep each fragment to one section
 }
 
 data UpdateOptions {
@@ -66,8 +67,8 @@ fn extract(manuals: Path, out: Path, options: Options) {
   require_apart(manuals, out)
   contents = folders.read_manuals(manuals)
   require_manuals(contents.documents, contents.skipped)
-  source = corpus.read(contents.documents)
-  extracted = extraction.extract(source, options.min_saving)
+  var source = corpus.read(contents.documents)
+  extracted = extraction.extract(edit source, options.min_saving, options.by_section)
   groups = near.find_groups(source.wordings, options.similarity)
   for_editor = [reports.fragment_uses(source, extracted), reports.near_matches(source, groups)]
   summary = reports.summary(source, extracted, groups)
@@ -193,8 +194,12 @@ fn run(command: Command) {
   match command {
     :extract(manuals, out, options) => extract(manuals.path(), out.path(), options)
     :expand(library, out) => expand(library.path(), out.path())
-    :update(library, out, UpdateOptions { add, min_saving, similarity }) =>
-      update(library.path(), out.path(), add?.path(), Options { min_saving, similarity })
+    :update(library, out, UpdateOptions { add, min_saving, similarity }) => update(
+      library.path(),
+      out.path(),
+      add?.path(),
+      Options { min_saving, similarity, by_section: false },
+    )
   }
 }
 

@@ -596,3 +596,116 @@ test "two updates with the same output act as if one ran after the other" with s
     check_concurrent("update lib out", "update lib out --add new", busy: ["busy"])
   })
 }
+
+fn brake(model: Str) -> Text {
+  """
+    ## Brake
+
+    {locking_for(model)}
+    1. Check the air gap with a feeler gauge.
+    2. Replace any lining that is worn.
+
+    """
+}
+
+const doors =
+  "## Doors\n\nClean the sill and the track, and make sure that both panels slide freely.\n"
+
+const ropes = "### Ropes\n\nLook along every rope for broken wires, rust or a change of diameter.\n"
+const pit = "## Pit\n\nSweep the floor and take away any oil that has dripped there.\n"
+
+// Returns the result of an extract that finds no near matches.
+fn summary(manuals: Int, fragments: Str, size: Str) -> CommandResult {
+  stdout = """
+    Manuals:       {manuals}
+    Fragments:     {fragments}
+    Size:          {size}
+    Near matches:  0 groups
+
+    """
+  CommandResult { stdout }
+}
+
+const lift = "# Passenger lift\n\n{brake("EX-200")}\n{doors}"
+const hoist = "# Freight hoist\n\n{brake("EX-900")}\n{doors}"
+
+test "--by-section shares a passage in pieces that part above each heading" with scenarios {
+  with_files([("in/a.md", lift), ("in/b.md", hoist)], () => {
+    expect run_command("extract in out --by-section")
+      == summary(2, "2, with 4 references", "581 bytes before, 396 after")
+    expect read_file("out/manuals/a.md")
+      == "# Passenger lift\n\n@fragment 0001 \{\{model:EX-200}}\n\n@fragment 0002\n"
+    expect read_file("out/fragments/0002.md") == doors
+    expect run_command("expand out back") == CommandResult { stdout: "Expanded 2 manuals.\n" }
+    expect read_file("back/a.md") == lift and read_file("back/b.md") == hoist
+    expect run_command("extract in plain")
+      == summary(2, "1, with 2 references", "581 bytes before, 365 after")
+  })
+}
+
+test "each piece has to save enough by itself" with scenarios {
+  with_files([("in/a.md", lift), ("in/b.md", hoist)], () => {
+    expect run_command("extract in out --by-section --min-saving 60")
+      == summary(2, "1, with 2 references", "581 bytes before, 451 after")
+  })
+}
+
+test "all the copies of a section count together, whatever is around them" with scenarios {
+  with_files([("in/c.md", "{ropes}\n{brake("EX-50")}")], () => {
+    write_file("in/a.md", "{brake("EX-200")}\n{doors}\n{ropes}")
+    write_file("in/b.md", "{brake("EX-900")}\n{doors}\n{ropes}")
+    expect run_command("extract in out --by-section")
+      == summary(3, "3, with 8 references", "978 bytes before, 521 after")
+  })
+}
+
+test "the top of a manual is a section, and so is each of two headings in a row" with scenarios {
+  text = """
+    Read all of this manual before you begin any work on the lift.
+
+    # Care
+    ## Pit
+    Sweep the floor and take away any oil that has dripped there.
+
+    #5 bolts hold the buffer, and each needs a new washer.
+
+    """
+  with_files([("in/a.md", text), ("in/b.md", text)], () => {
+    expect run_command("extract in out --by-section")
+      == summary(2, "2, with 4 references", "392 bytes before, 264 after")
+    expect read_file("out/manuals/a.md") == "@fragment 0002\n\n# Care\n@fragment 0001\n"
+  })
+}
+
+test "a box or an item with a heading inside stays whole in its manual" with scenarios {
+  block = each("::: warning\n{pit}:::\n", "1. Go down.\n\n   {pit.replace("\n\n", "\n   ")}")
+  text = "{cool}\n{block}\n{notice}"
+  with_files([("in/a.md", text), ("in/b.md", text)], () => {
+    expect run_command("extract in out --by-section").exit_code == 0
+    expect read_file("out/manuals/a.md") == "@fragment 0002\n\n{block}\n@fragment 0001\n"
+  })
+}
+
+test "a listing's lines start no section" with scenarios {
+  text = "{doors}\n::: note\n```\n# Open both doors.\n```\n:::\n\n~~~\n{pit}~~~\n"
+  with_files([("in/a.md", text), ("in/b.md", text)], () => {
+    expect run_command("extract in out --by-section").exit_code == 0
+    expect read_file("out/fragments/0001.md") == text
+  })
+}
+
+test "--by-section changes no near match" with scenarios {
+  with_files([("in/a.md", lift), ("in/b.md", hoist.replace("both", "all"))], () => {
+    expect run_command("extract in out --by-section").stdout.ends_with(" 1 group\n")
+    expect run_command("extract in plain").exit_code == 0
+    expect read_file("out/near-matches.txt") == read_file("plain/near-matches.txt")
+  })
+}
+
+test "--by-section takes no value, and expand refuses it" with scenarios {
+  with_files([("in/a.md", lift), ("lib/manuals/a.md", lift)], () => {
+    result = run_command(each("expand lib out --by-section", "extract in out --by-section=true"))
+    expect result.exit_code == 2 and result.stdout == "" and result.stderr.contains("--by-section")
+    expect read_file("out/a.md") is none and read_file("out/manuals/a.md") is none
+  })
+}

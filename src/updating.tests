@@ -172,9 +172,10 @@ fn model_share(edit model: Drawn, min_saving: Int) {
   }
 
   documents = stretches.map(cut => Document { name: "", text: passage_of(model, cut) })
-  source = corpus.read(documents)
+  var source = corpus.read(documents)
   highest = model.files.keys().filter_map(name => name.to_int()).max() else 0
-  for index, fragment in extraction.extract(source, min_saving).shared {
+  shared = extraction.extract(edit source, min_saving, by_section: false).shared
+  for index, fragment in shared {
     name = (highest + index + 1).zero_pad(4)
     model.files[name] = fragment.file
     for at, first in fragment.passage.starts {
