@@ -103,3 +103,8 @@ pub fn documents_of(made: [List<Block>]) -> List<Document> {
   texts = made.map(blocks => written(blocks))
   manuals(texts.map(text => text[..]))
 }
+
+// Says of each line whether it's a heading. No drawn listing has a line that begins with #.
+pub fn heading_flags(text: Str) -> List<Bool> {
+  text.trim_prefix("\u{feff}").lines().map(line => line.trim().starts_with("#"))
+}

@@ -1,0 +1,57 @@
+import ./corpus { Document }
+import ./extraction
+import ./outlines
+import ./samples { heading_flags, manuals }
+
+// The model makes each section a manual of its own, and leaves out a block that's in two.
+fn sections_of(text: Str) -> List<Text> {
+  var spans = List<(Size, Size)>(), is_open = false
+  for block in markup.parse(text) {
+    flags = heading_flags(text[block.start..block.end])
+    if flags[1..].has(true) {
+      is_open = false
+    } else if is_open and not flags[0] {
+      spans[spans.size - 1].1 = block.end
+    } else {
+      spans.push((block.start, block.end))
+      is_open = true
+    }
+  }
+
+  spans.map(((start, end)) => "{text[start..end]}")
+}
+
+// Returns each fragment's file and references.
+fn fragments_of(documents: [Document], min_saving: Int, by_section: Bool) -> List<List<Text>> {
+  var source = corpus.read(documents)
+  shared = extraction.extract(edit source, min_saving, by_section).shared
+  shared.map(fragment => [fragment.file] + fragment.references)
+}
+
+// Returns whether the option made a difference.
+fn expect_same_as_model(documents: [Document], min_saving: Int) -> Bool {
+  made = fragments_of(documents, min_saving, by_section: true)
+  expect made.all(texts => not heading_flags(texts[0])[1..].has(true))
+  apart = documents
+    .flat_map(manual => sections_of(manual.text))
+    .map(text => { Document { name: "", text } })
+
+  expect made == fragments_of(apart, min_saving, by_section: false)
+  made != fragments_of(documents, min_saving, by_section: false)
+}
+
+fn drawn_manuals(seed: u64) -> List<Document> {
+  if seed % 2 == 0 { return samples.documents_of(samples.copied_manuals(seed)) }
+  drawn = outlines.draw(seed)
+  manuals(drawn.map(outline => outline.text[..]))
+}
+
+test "sections are shared as if each were a manual of its own" (seed: u64, extra: u8) {
+  _ = expect_same_as_model(drawn_manuals(seed), 1 + Int(extra))
+}
+
+test "so are many that would be shared otherwise without the option" {
+  set_time_limit(120s)
+  are_different = List.filled_by(1000, seed => expect_same_as_model(drawn_manuals(u64(seed)), 1))
+  expect are_different.count(is_different => is_different) > 150
+}
