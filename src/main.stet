@@ -1,6 +1,6 @@
 // passages extract MANUALS OUT [--by-section]
 // passages expand LIBRARY OUT
-// passages update LIBRARY OUT [--add MANUALS]
+// passages update LIBRARY OUT [--add MANUALS] [--by-section]
 import cli
 import io
 import system
@@ -27,6 +27,7 @@ data UpdateOptions {
   add: cli.File?,                 // add the manuals in this folder
   min_saving: Bytes = 1,          // make a new fragment only if it saves this much
   similarity: near.Percent = 75,  // list blocks that share this much of their words
+  by_section: Bool,               // keep each new fragment to one section
 }
 
 type Bytes = Int where it >= 1
@@ -135,7 +136,7 @@ fn update(library_folder: Path, out: Path, new_folder: Path?, options: Options) 
   require_manuals(before.manuals, skipped)
   manuals = with_added(extraction.expand(before), new_folder)
   var source = corpus.read(manuals)
-  updated = updating.update(before, edit source, options.min_saving)
+  updated = updating.update(before, edit source, options.min_saving, options.by_section)
   groups = near.find_groups(source.wordings, options.similarity)
   for_editor = [reports.library_uses(source, updated), reports.near_matches(source, groups)]
   summary = reports.update_summary(source, updated, groups)
@@ -194,12 +195,10 @@ fn run(command: Command) {
   match command {
     :extract(manuals, out, options) => extract(manuals.path(), out.path(), options)
     :expand(library, out) => expand(library.path(), out.path())
-    :update(library, out, UpdateOptions { add, min_saving, similarity }) => update(
-      library.path(),
-      out.path(),
-      add?.path(),
-      Options { min_saving, similarity, by_section: false },
-    )
+    :update(library, out, UpdateOptions { add, min_saving, similarity, by_section }) => {
+      options = Options { min_saving, similarity, by_section }
+      update(library.path(), out.path(), add?.path(), options)
+    }
   }
 }
 

@@ -709,3 +709,37 @@ test "--by-section takes no value, and expand refuses it" with scenarios {
     expect read_file("out/a.md") is none and read_file("out/manuals/a.md") is none
   })
 }
+
+test "update --by-section parts new fragments, and still widens an old one" with scenarios {
+  with_files(
+    [
+      ("lib/fragments/0001.md", "{brake("EX-200")}\n{doors}"),
+      ("lib/manuals/a.md", "@fragment 0001\n"),
+      ("lib/manuals/b.md", "# Freight hoist\n\n@fragment 0001\n"),
+      ("new/c.md", "{brake("EX-50")}\n{doors}\n{ropes}\n{pit}"),
+      ("new/d.md", "{ropes}\n{pit}"),
+    ],
+    () => {
+      expect run_command("update lib out --add new --by-section") == printing([
+        "4",
+        "3, with 7 references",
+        "1,140 bytes before, 592 after",
+        "0 groups",
+        "2 manuals, 2 fragments, 5 references",
+        "1 fragment",
+      ])
+      expect read_file("out/manuals/c.md")
+        == "@fragment 0001 \{\{model:EX-50}}\n\n@fragment 0002\n\n@fragment 0003\n"
+      expect run_command("update lib plain --add new").exit_code == 0
+      expect read_file("plain/manuals/d.md") == "@fragment 0002\n"
+    },
+  )
+}
+
+test "an old fragment is used by section even if its box has a heading inside" with scenarios {
+  box = "::: warning\n{pit}:::\n"
+  with_files([("lib/fragments/pit.md", box), ("lib/manuals/a.md", box)], () => {
+    expect run_command("update lib out --by-section").exit_code == 0
+    expect read_file("out/manuals/a.md") == "@fragment pit\n"
+  })
+}

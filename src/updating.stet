@@ -9,6 +9,7 @@ import ./layout { Library }
 import ./matching
 import ./reuse { Template }
 import ./rewrite
+import ./sections
 
 // `uses` has each manual's references, from the top down.
 pub data Update { library: Library, uses: List<List<Use>>, changes: Changes }
@@ -25,14 +26,17 @@ pub data Changes {
 data Draft { files: Map<Text, Text>, is_taken: List<Bool>, added: List<List<Use>> }
 
 // `source` has the old library's manuals, expanded, and the added ones. Its blocks are parted
-// wherever an old reference is.
-pub fn update(before: Library, edit source: Corpus, min_saving: Int) -> Update {
+// wherever an old reference is, and with `by_section` above each heading too.
+pub fn update(before: Library, edit source: Corpus, min_saving: Int, by_section: Bool) -> Update {
   claim builds_on(before, result.library, old source.manuals, old_uses(before, old source.manuals))
 
   kept = old_uses(before, source.manuals)
   is_taken = set_aside(edit source, kept)
   var draft = Draft { files: before.files, is_taken, added: List.filled(kept.size, []) }
   widened = draft.reuse_fragments(source, before.files)
+
+  // This has to come after the old fragments are used, since they may cover several sections.
+  if by_section { sections.divide(edit source, edit draft.is_taken) }
   added_fragments = draft.make_fragments(source, min_saving)
   var manuals = List<Document>(), uses = List<List<Use>>()
   for at, whole in source.manuals {

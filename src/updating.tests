@@ -1,7 +1,7 @@
 import random
 import ./edited { Cut, Drawn, label_of, marks_of, name_of, reference_to, with_marks }
 import ./markup
-import ./samples { manuals }
+import ./samples { heading_flags, manuals }
 
 // Updates a library of these manuals and fragments, and checks that it expands as it did. It fails
 // only if the old library doesn't expand.
@@ -13,7 +13,7 @@ fn updated(texts: [Str], files: [(Str, Str)]) -> Library {
 
   whole = extraction.expand(before)
   var source = corpus.read(whole) catch _ { panic("what expand writes can be read") }
-  after = update(before, edit source, 1).library
+  after = update(before, edit source, 1, by_section: false).library
   expect extraction.expands_to(layout.files_of(after), whole)
   after
 }
@@ -156,12 +156,18 @@ fn model_reuse(edit model: Drawn, name: Str, file: Str) -> Bool {
   wider is not none
 }
 
-// Gives extract each stretch of free blocks as a manual of its own.
-fn model_share(edit model: Drawn, min_saving: Int) {
+// Gives extract each stretch of free blocks as a manual of its own. By section, a heading begins
+// another stretch, and a block with one inside it is in none.
+fn model_share(edit model: Drawn, min_saving: Int, by_section: Bool) {
   var stretches = List<Cut>()
   for manual, whole in model.whole {
+    var is_parted = false
     for block in markup.parse(whole.text) {
-      if stretches.last() is some(last)
+      flags = heading_flags(whole.text[block.start..block.end])
+      if by_section and flags.has(true) { is_parted = true }
+      if by_section and flags[1..].has(true) { continue }
+      if not replace(edit is_parted, false)
+          and stretches.last() is some(last)
           and last.manual == manual
           and model.is_free(manual, last.start, block.end) {
         stretches[stretches.size - 1].end = block.end
@@ -192,7 +198,7 @@ fn model_share(edit model: Drawn, min_saving: Int) {
   }
 }
 
-fn expect_same_as_model(seed: u64, min_saving: Int) -> Changes {
+fn expect_same_as_model(seed: u64, min_saving: Int, by_section: Bool) -> Changes {
   drawn = edited.draw(seed)
   expect extraction.expand(drawn.library()) == drawn.whole[..drawn.whole.size - 1]
   var model = copy drawn, widened = Set<Text>()
@@ -200,9 +206,9 @@ fn expect_same_as_model(seed: u64, min_saving: Int) -> Changes {
     if model_reuse(edit model, old_file.key, old_file.value) { widened.add(old_file.key) }
   }
 
-  model_share(edit model, min_saving)
+  model_share(edit model, min_saving, by_section)
   var source = corpus.read(drawn.whole)
-  made = update(drawn.library(), edit source, min_saving)
+  made = update(drawn.library(), edit source, min_saving, by_section)
   expect made.library == Library { manuals: model.cut_manuals(), files: model.files }
   expect extraction.expand(made.library) == drawn.whole
   expect made.changes == Changes {
@@ -220,12 +226,13 @@ fn expect_same_as_model(seed: u64, min_saving: Int) -> Changes {
 }
 
 test "an edited library is updated as the model says" (seed: u64, extra: u8) {
-  _ = expect_same_as_model(seed, 1 + Int(extra))
+  _ = expect_same_as_model(seed, 1 + Int(extra), by_section: each(false, true))
 }
 
 test "so are many that need each of the steps" {
   set_time_limit(120s)
-  changes = List.filled_by(600, seed => expect_same_as_model(u64(seed), 1))
+  by_section = each(false, true)
+  changes = List.filled_by(600, seed => expect_same_as_model(u64(seed), 1, by_section))
   expect changes.count(made => not made.widened.is_empty()) > 100
   expect changes.count(made => not made.added_fragments.is_empty()) > 100
 }
