@@ -64,20 +64,27 @@ def expanded(manual, fragments):
     return re.sub(r"(?m)^@fragment (\d+)(.*)$", fill, manual)
 
 
-def check(name, manuals, largest_share):
+def check(name, manuals, largest_share, *options):
     top = pathlib.Path(name)
     (top / "in").mkdir(parents=True)
     for at, text in enumerate(manuals):
         (top / "in" / f"{at}.md").write_text(text)
 
     started = time.time()
-    for arguments in (["extract", "in", "library"], ["expand", "library", "back"]):
+    for arguments in (["extract", "in", "library", *options], ["expand", "library", "back"]):
         subprocess.run([os.environ["PROGRAM"], *arguments], cwd=top, check=True, timeout=300)
     print(f"{name}: {sum(map(len, manuals)):,} bytes in {time.time() - started:.1f} s", flush=True)
 
     for at, text in enumerate(manuals):
         assert (top / "back" / f"{at}.md").read_text() == text
     check_library(top / "library", manuals, largest_share)
+    if "--by-section" in options:
+        check_sections(fragments_in(top / "library").values())
+
+
+def check_sections(fragments):
+    assert any(text.startswith("#") for text in fragments)
+    assert not any("\n#" in text for text in fragments), "a fragment runs over a heading"
 
 
 def fragments_in(library):
@@ -98,7 +105,7 @@ def check_library(library, manuals, largest_share):
     assert size <= largest_share * sum(map(len, manuals)), size
 
 
-def check_update(name, manuals, old_count, largest_share):
+def check_update(name, manuals, old_count, largest_share, *options):
     """Extracts the first manuals, and adds the rest with another voltage. Then updates again."""
     top = pathlib.Path(name)
     manuals = manuals[:old_count] + [text.replace("volts:24", "volts:48") for text in manuals[old_count:]]
@@ -107,7 +114,8 @@ def check_update(name, manuals, old_count, largest_share):
         folder.mkdir(parents=True, exist_ok=True)
         (folder / f"{at}.md").write_text(text)
 
-    for arguments in ("extract in old", "update old library --add new", "update library again"):
+    updates = [" ".join([update, *options]) for update in ("update old library --add new", "update library again")]
+    for arguments in ["extract in old", *updates]:
         started = time.time()
         subprocess.run([os.environ["PROGRAM"], *arguments.split()], cwd=top, check=True, timeout=60)
         print(f"{name}: {arguments} in {time.time() - started:.1f} s", flush=True)
@@ -123,6 +131,8 @@ def check_update(name, manuals, old_count, largest_share):
         )
         assert [fragment for fragment in after if fragment in old] == before
     assert fragments_in(top / "again") == new
+    if "--by-section" in options:
+        check_sections([text for fragment, text in new.items() if fragment not in old])
 
 
 copied = copied_manuals(60, 250)
@@ -135,3 +145,5 @@ check_update("one-added", copied, 59, 0.3)
 check_update("most-added", copied, 10, 0.3)
 check_update("identical-added", [whole.replace("@", f"EX-{at}") for at in range(5)], 2, 0.25)
 check_update("one-step-added", ["- Check that the landing door on this floor locks.\n" * 3000] * 3, 1, 0.03)
+check("by-section", copied, 0.3, "--by-section")
+check_update("added-by-section", copied, 10, 0.3, "--by-section")
