@@ -202,6 +202,8 @@ pub spec fn Corpus.has_copies(self, passage: Passage) -> Bool {
 // Stops any run from going on into this block from the one above it.
 pub fn Corpus.part_above(edit self, position: Size) {
   claim @manuals == old @manuals
+  claim @entries
+    == (old @entries).with_item_at(position, Entry { ..old @entries[position], gap: none })
 
   @entries[position].gap = none
 }

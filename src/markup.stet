@@ -86,8 +86,18 @@ pub fn parse(text: Str) -> List<Block> {
 
 // Returns where each heading line starts, even one in a box or an item. A listing has none.
 pub fn headings(text: Str) -> List<Size> {
+  claim if succeeds { lists_headings(text, result) }
+
   var starts = List<Size>(), open = Enclosures {}
-  for index, line in lines(text) {
+  found = lines(text)
+  for index, line in found {
+    invariant open.nesting() == nesting_at(text, found, index)
+    invariant starts.is_sorted()
+    invariant every start in starts { index > 0 and start <= found[index - 1].start }
+    invariant every at in 0..index {
+      if is_heading_line(text, found, at) { starts.has(found[at].start) }
+    }
+
     content = text[line.start..line.end].trim()
     if open.listing is none and is_heading(content) { starts.push(line.start) }
     _ = open.read(content, index + 1)

@@ -225,3 +225,28 @@ pub spec fn is_whole_span(text: [u8], start: Int, end: Int) -> Bool {
   (any first: Block { is_whole(text, first) and first.start == start })
     and any last: Block { is_whole(text, last) and last.end == end }
 }
+
+// Says whether this line is a heading, at any depth of boxes and items.
+spec fn is_heading_line(text: [u8], found: [Line], at: Int) -> Bool {
+  0 <= at < found.size
+    and nesting_at(text, found, at).fence.size == 0
+    and is_title(text_of(text, found[at]).trim())
+}
+
+// Says whether no heading line starts in `text[from..to]`.
+pub spec fn has_no_heading(text: [u8], from: Int, to: Int) -> Bool {
+  any found: List<Line> {
+    are_lines(text, found) and every at, line in found {
+      if from <= line.start < to { not is_heading_line(text, found, at) }
+    }
+  }
+}
+
+// Says whether these offsets are in order, and have the start of each heading line among them.
+pub spec fn lists_headings(text: [u8], starts: [Size]) -> Bool {
+  starts.is_sorted() and any found: List<Line> {
+    are_lines(text, found) and every at, line in found {
+      if is_heading_line(text, found, at) { starts.has(line.start) }
+    }
+  }
+}

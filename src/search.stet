@@ -35,6 +35,7 @@ fn comes_first(one: (Rank, Size), other: (Rank, Size)) -> Bool { one > other }
 pub fn choose(source: Corpus, is_taken: [Bool], min_saving: Int) -> List<Passage> {
   require is_taken.size == source.entries.size
   claim every passage in result { is_passage(source, passage) }
+  claim every passage in result { avoids(passage, is_taken) }
   claim every i in 0..result.size {
     every j in 0..i { are_apart(result[j], result[i]) }
   }
@@ -55,6 +56,9 @@ pub fn choose(source: Corpus, is_taken: [Bool], min_saving: Int) -> List<Passage
   while search.queue.pop(comes_first) is some((rank, opening)) {
     invariant every id, best in search.best { search.is_current(source, id, best) }
     invariant every earlier in chosen { is_passage(source, earlier) and search.has_taken(earlier) }
+    invariant search.is_taken.size == is_taken.size
+    invariant every at, was_taken in is_taken { search.is_taken[at] or not was_taken }
+    invariant every earlier in chosen { avoids(earlier, is_taken) }
 
     candidate = search.best[opening] else continue
     if candidate.rank() != rank { continue }

@@ -16,6 +16,14 @@ pub spec fn are_apart(one: Passage, other: Passage) -> Bool {
   }
 }
 
+// Says whether none of a passage's blocks is taken.
+pub spec fn avoids(passage: Passage, is_taken: [Bool]) -> Bool {
+  every start in passage.starts {
+    start + passage.length <= is_taken.size
+      and every at in start..start + passage.length { not is_taken[at] }
+  }
+}
+
 spec fn Search.is_free(self, start: Int, length: Int) -> Bool {
   0 <= start
     and start + length <= @is_taken.size
