@@ -18,8 +18,13 @@ pub spec fn cuts_no_block(library: Library, originals: [Document]) -> Bool {
     and every _, file in library.files { rewrite.is_cut_whole(originals, file) }
 }
 
+pub spec fn keeps_to_sections(library: Library, originals: [Document]) -> Bool {
+  every _, file in library.files { rewrite.is_cut_from_section(originals, file) }
+}
+
 pub fn extract(edit source: Corpus, min_saving: Int, by_section: Bool) -> Extraction {
   claim source.manuals == old source.manuals and cuts_no_block(result.library, source.manuals)
+  claim if by_section { keeps_to_sections(result.library, source.manuals) }
   claim every i, later in result.shared {
     every earlier in result.shared[..i] { search.are_apart(earlier.passage, later.passage) }
   }
@@ -46,6 +51,10 @@ pub fn share(
     source.has_copies(fragment.passage)
       and rewrite.is_cut_whole(source.manuals, fragment.file)
       and every line in fragment.references { fragments.is_reference_line(line) }
+  }
+
+  claim if sections.is_divided(source, is_taken) {
+    every fragment in result { rewrite.is_cut_from_section(source.manuals, fragment.file) }
   }
 
   claim every i, later in result {

@@ -62,6 +62,11 @@ fn extract(manuals: Path, out: Path, options: Options) {
     last folders.read_manuals returned found and extraction.cuts_no_block(library, found.documents)
   }
 
+  claim before extraction.checked_files(library, _, _) {
+    last folders.read_manuals returned found
+      and if options.by_section { extraction.keeps_to_sections(library, found.documents) }
+  }
+
   claim before folders.save_documents(folder, _) { io.is_within(folder, manuals) returned false }
   claim folders.save_documents.calls.size <= 1
 
@@ -121,6 +126,14 @@ fn update(library_folder: Path, out: Path, new_folder: Path?, options: Options) 
     last folders.read_library returned (old_library, _)
       and last with_added returned whole
       and updating.builds_on(old_library, library, whole, updating.old_uses(old_library, whole))
+  }
+
+  claim before extraction.checked_files(library, _, _) {
+    last folders.read_library returned (old_library, _)
+      and last with_added returned whole
+      and if options.by_section {
+        updating.adds_by_section(old_library.files, library.files, whole)
+      }
   }
 
   claim before folders.save_documents(folder, _) {

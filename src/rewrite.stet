@@ -6,6 +6,7 @@ import ./fragments
 import ./marks
 import ./markup
 import ./parameters
+import ./sections
 
 // `references` has a line for each copy of the passage.
 pub data Fragment { name: Text, passage: Passage, file: Text, references: List<Text> }
@@ -18,6 +19,18 @@ pub spec fn is_cut_whole(manuals: [Document], file: [u8]) -> Bool {
     any start: Size, end: Size {
       start <= end <= manual.text.size
         and markup.is_whole_span(manual.text, start, end)
+        and holds(file, manual.text.bytes[start..end])
+    }
+  }
+}
+
+// Says whether the file holds such blocks, and they have no heading but on their first line.
+pub spec fn is_cut_from_section(manuals: [Document], file: [u8]) -> Bool {
+  any manual in manuals {
+    any start: Size, end: Size {
+      start <= end <= manual.text.size
+        and markup.is_whole_span(manual.text, start, end)
+        and markup.has_no_heading(manual.text, start + 1, end)
         and holds(file, manual.text.bytes[start..end])
     }
   }
@@ -67,6 +80,9 @@ pub fn make_fragment(source: Corpus, passage: Passage, name: fragments.Name) -> 
   proved require source.has_copies(passage)
   claim result.passage == passage and is_cut_whole(source.manuals, result.file)
   claim every line in result.references { fragments.is_reference_line(line) }
+  claim if sections.is_in_one(source, passage.starts[0], passage.length) {
+    is_cut_from_section(source.manuals, result.file)
+  }
 
   text = source.text_of(passage.starts[0], passage.length)
   found = marks.find_all(text) catch _ { panic("the corpus has no unclosed values") }

@@ -29,6 +29,9 @@ data Draft { files: Map<Text, Text>, is_taken: List<Bool>, added: List<List<Use>
 // wherever an old reference is, and with `by_section` above each heading too.
 pub fn update(before: Library, edit source: Corpus, min_saving: Int, by_section: Bool) -> Update {
   claim builds_on(before, result.library, old source.manuals, old_uses(before, old source.manuals))
+  claim if by_section {
+    adds_by_section(before.files, result.library.files, old source.manuals)
+  }
 
   kept = old_uses(before, source.manuals)
   is_taken = set_aside(edit source, kept)
@@ -106,6 +109,7 @@ fn Draft.reuse_fragments(edit self, source: Corpus, files: Map<Text, Text>) -> M
   proved require are_whole(source.manuals, @added) and keeps_fragments(files, @files)
   claim are_whole(source.manuals, @added) and keeps_fragments(files, @files)
   claim are_by_name(result)
+  claim every name, _ in @files { files.has(name) or (old @files).has(name) }
 
   templates = files
     .filter_map((name, file) => reuse.template_of(name, file))
@@ -115,6 +119,7 @@ fn Draft.reuse_fragments(edit self, source: Corpus, files: Map<Text, Text>) -> M
   for old_template in templates {
     invariant are_whole(source.manuals, @added) and keeps_fragments(files, @files)
     invariant are_by_name(widened)
+    invariant every name, _ in @files { files.has(name) or (old @files).has(name) }
 
     var template = copy old_template
     name = old_template.name
@@ -142,6 +147,9 @@ fn Draft.make_fragments(edit self, source: Corpus, min_saving: Int) -> Set<Text>
   proved require are_whole(source.manuals, @added)
   claim are_whole(source.manuals, @added)
   claim every name, file in old @files { @files.get(name) == file }
+  claim if sections.is_divided(source, old @is_taken) {
+    adds_by_section(old @files, @files, source.manuals)
+  }
 
   last_number = rewrite.highest_number(@files.keys())
   shared = extraction.share(source, @is_taken, min_saving, last_number)

@@ -15,6 +15,15 @@ pub spec fn builds_on(
     and every at, manual in whole { is_recut(manual.text, kept[at], after.manuals[at].text) }
 }
 
+// Says whether each fragment that's new lies within one section of a whole manual.
+pub spec fn adds_by_section(
+  before: Map<Text, Text>,
+  after: Map<Text, Text>,
+  whole: [Document],
+) -> Bool {
+  every name, file in after { before.has(name) or rewrite.is_cut_from_section(whole, file) }
+}
+
 spec fn keeps_fragments(before: Map<Text, Text>, after: Map<Text, Text>) -> Bool {
   every name, file in before {
     after.get(name) is some(now) and reuse.keeps_wording(file, now)
