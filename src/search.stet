@@ -56,6 +56,8 @@ pub fn choose(source: Corpus, is_taken: [Bool], min_saving: Int) -> List<Passage
   while search.queue.pop(comes_first) is some((rank, opening)) {
     invariant every id, best in search.best { search.is_current(source, id, best) }
     invariant every earlier in chosen { is_passage(source, earlier) and search.has_taken(earlier) }
+
+    // A block that's taken stays so, and so nothing that's chosen has one that began that way.
     invariant search.is_taken.size == is_taken.size
     invariant every at, was_taken in is_taken { search.is_taken[at] or not was_taken }
     invariant every earlier in chosen { avoids(earlier, is_taken) }

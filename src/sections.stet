@@ -29,8 +29,6 @@ pub fn divide(edit source: Corpus, edit is_taken: List<Bool>) {
 
   headings = source.manuals.map(manual => headings_of(manual.text))
   for at in 0..source.entries.size {
-    invariant source.manuals == old source.manuals
-    invariant is_taken.size == source.entries.size == old source.entries.size
     invariant every done in 0..at { is_clear(source.entries, is_taken, headings, done) }
 
     (manual, block) = (source.entries[at].manual, source.entries[at].block)
