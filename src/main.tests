@@ -280,6 +280,27 @@ test "so does extract" with scenarios {
   })
 }
 
+const lock_warning = "::: warning\nLock the main switch before you touch the brake.\n:::\n"
+const mistyped = "a line that begins with @fragment has to be a reference, as in @fragment 0001"
+
+test "expand refuses a mistyped reference" with scenarios {
+  line = each("@Fragment 0001", "@fragment0001", "@fragment: 0001", "@fragment\u{a0}0001")
+  expect_not_expanded("# Brake\n\n{line}\n", "0001", lock_warning, "a.md:3: {mistyped}")
+}
+
+test "so do update and extract" with scenarios {
+  with_files([("lib/fragments/0001.md", lock_warning), ("old/manuals/a.md", cool)], () => {
+    write_file("lib/manuals/a.md", "@fragment 0001\n")
+    for folder in ["lib/manuals", "in"] {
+      write_file("{folder}/b.md", "# Brake\n\nOpen the cabinet.\n\n@fragment\u{a0}0001\n")
+    }
+
+    expect run_command(each("update lib out", "update old out --add in", "extract in out"))
+      == refused(1, "b.md:5: {mistyped}")
+    expect read_file("out/manuals/b.md") is none
+  })
+}
+
 test "folders that can't be used are refused" with scenarios {
   with_tool(() => {
     expect run_command("extract gone out") == refused(2, "gone: no such file or folder")
