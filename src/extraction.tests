@@ -58,6 +58,7 @@ table Piece   | text: Str {
   box         | "\n::: warning\n\n:::\n"
   order_mark  | "\u{feff}"
   keyword     | "@fragment"
+  capitals    | "@FragmenT"
 }
 
 // The pieces make no box or listing that's left open, so these are the only reasons to refuse one.
@@ -68,7 +69,8 @@ fn has_mistake(text: Str) -> Bool {
 
 fn has_keyword(text: Str) -> Bool {
   spaced = text.replace("\r\n", " ").replace("\n", " ").replace("\t", " ")
-  "{spaced} ".contains("@fragment ")
+  lines = text.trim_prefix("\u{feff}").lower_ascii().lines().map(line => "{line.trim()}")
+  "{spaced} ".contains("@fragment ") or lines.any(line => line.starts_with("@fragment"))
 }
 
 // Returns whether the manuals were accepted.
@@ -231,6 +233,8 @@ const mistakes: List<Text> = [
   "  @fragment 0001",
   "@fragment\t0001",
   "@fragment",
+  "@FRAGMENT 0001",
+  "\t@fragment0001",
 ]
 
 fn drawn_library(seed: u64) -> Library {
@@ -262,11 +266,13 @@ test "a mistake in a fragment is refused by its name, but only if it's used" (se
   }
 }
 
-fn is_accepted(text: Str) -> Bool {
+fn refused_by_read(text: Str) -> corpus.Invalid? {
   documents = manuals([text])
-  _ = corpus.read(documents) catch _ { return false }
-  true
+  _ = corpus.read(documents) catch e { return e }
+  none
 }
+
+fn is_accepted(text: Str) -> Bool { refused_by_read(text) is none }
 
 // Returns every text of up to `count` of these lines.
 fn texts_of(lines: [Str], count: Size) -> List<Text> {
@@ -323,6 +329,8 @@ test "a passage that only looks open in its fragment's file comes back" {
 const keyword_places: List<Text> = [
   " %",
   "\t%",
+  "\u{c}\r %",
+  "\u{a0}%",
   "\u{feff}%",
   "- %",
   "help%",
@@ -332,20 +340,37 @@ const keyword_places: List<Text> = [
   `{{note:%}}`,
 ]
 
-test "the keyword is refused wherever it's a word but no reference, and is otherwise text" {
-  after = each(" 1", "\t1", "", "\nb", "\r\nb", "\r", "\rb", ".example", "s", "\u{a0}1")
-  (opening, closing) = each(("a", ""), ("```", "\n```"), ("::: warning", "\r\n:::"))
-  text = "{opening}\n{each(keyword_places).replace("%", "@fragment{after}")}{closing}"
+// Tries a text as a manual, as a library's manual and as a fragment's file.
+fn expect_refused_only_for_keyword(text: Str, line: Int) {
   as_manual = Library { manuals: manuals([text]), files: Map() }
-  as_fragment = Library { manuals: manuals(["@fragment 1"]), files: Map.of_pairs([("1", text)]) }
+  as_fragment = Library { manuals: manuals(["\n@fragment 1"]), files: Map.of_pairs([("1", text)]) }
   if has_keyword(text) {
-    expect corpus.read(as_manual.manuals) fails corpus.Invalid { line: 2, .. }
-    expect expand(as_manual) fails corpus.Invalid { line: 2, .. }
+    expect refused_by_read(text)?.line == line and refusal(as_manual)?.line == line
     expect refusal(as_fragment) is some(e) and e.message.starts_with("fragment 1")
   } else {
-    expect is_accepted(text)
-    expect expand(as_manual) == manuals([text]) and expand(as_fragment) == manuals([text])
+    expect is_accepted(text) and expand(as_manual) == manuals([text])
+    expect expand(as_fragment) == manuals(["\n" + text.trim_prefix("\u{feff}")])
   }
+}
+
+test "the keyword is refused as a word or at a line's start, and is otherwise text" {
+  after = each(" 1", "\t1", "", "\nb", "\r\nb", "\r", "\rb", ".example", "s", "\u{a0}1")
+  (opening, closing) = each(("a", ""), ("```", "\n```"), ("::: warning", "\r\n:::"))
+  word = each("@fragment", "@Fragment", "@fragmen")
+  expect_refused_only_for_keyword(
+    "{opening}\n{each(keyword_places).replace("%", word + after)}{closing}",
+    2,
+  )
+}
+
+test "so it is on a first line, in every mix of capitals" (capitals: [Bool; 8]) {
+  var word = "@"
+  for at, c in "fragment".bytes {
+    word.push(if capitals[at] { c.upper_ascii() } else { c })
+  }
+
+  place = each("", "\u{feff}") + each(["%"] + keyword_places)
+  expect_refused_only_for_keyword(place.replace("%", "{word}:1"), 1)
 }
 
 test "the keyword in a reference's value is the manual's mistake" {

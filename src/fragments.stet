@@ -66,9 +66,23 @@ pub spec fn has_no_keyword(text: [u8]) -> Bool {
 }
 
 spec fn is_keyword_at(text: [u8], at: Int) -> Bool {
+  is_word_at(text, at) or leads_line_at(text, at)
+}
+
+spec fn is_word_at(text: [u8], at: Int) -> Bool {
   end = at + "@fragment".size
   appears_at(text, "@fragment", at)
     and (end == text.size or text[end] is ' ' | '\t' | '\n' or appears_at(text, "\r\n", end))
+}
+
+// Says whether the keyword is here in any capitals, with at most an indent before it on its line.
+spec fn leads_line_at(text: [u8], at: Int) -> Bool {
+  0 <= at < text.size
+    and text[at..].starts_with_no_case_ascii("@fragment")
+    and any start in 0..at + 1 {
+      (start == 0 or text[start - 1] == '\n' or text[..start] == "\u{feff}")
+        and every before in start..at { text[before] is ' ' | '\t' | '\r' | '\u{c}' }
+    }
 }
 
 pub fn reference(name: Str, values: [Str]) -> Text {
