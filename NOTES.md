@@ -14,7 +14,7 @@
 5. A block that's worded almost like another is always listed for the editor.
 6. My files are never changed, and the output appears whole or not at all.
 7. `expand` never writes a manual that still has a reference, an unfilled parameter, or an open box
-   or listing.
+   or listing. No line of it begins with `@fragment`, in any capitals, after any indent.
 8. An updated library expands to exactly what the old one did, plus each added manual, byte for
    byte.
 9. In an update, every old fragment keeps its name and its wording, and every old reference stays in
@@ -47,8 +47,8 @@
 - A box or a listing that's never closed is an error, and so is a `:::` that closes nothing.
 - A marker needs a space, a tab or the end of the line after it. So a wrapped line that begins with
   `A. Smith` starts a list item, as one that begins with `1. ` does.
-- `@fragment` is a mistake whatever comes before it, as in `help@fragment now`. So is one that
-  begins a line with a tab or nothing after it.
+- `@fragment` as a word is a mistake whatever comes before it, as in `help@fragment now`. So is a
+  wrapped line that happens to begin with `@fragments` or `@fragment.example`.
 - A fragment's boxes and listings are checked with its values filled in. A fragment that no manual
   uses isn't checked. A mistake in one is reported with the first reference that meets it.
 - If a fragment and a manual are each sound but clash, as a listing does inside another, the mistake

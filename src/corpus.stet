@@ -147,8 +147,8 @@ fn blocks_of(manual: Document) -> List<markup.Block> {
 fn refuse_references(manual: Document) {
   claim succeeds == fragments.has_no_keyword(manual.text)
 
-  at = fragments.find_keyword(manual.text) else return
-  var mistake = invalid_at(manual, at, fragments.Problem.misplaced_keyword.message())
+  (at, problem) = fragments.find_keyword(manual.text) else return
+  var mistake = invalid_at(manual, at, problem.message())
   if fragments.find_reference(manual.text) == mistake.line {
     mistake.message = "this line already refers to a fragment, so expand the manual first"
   }

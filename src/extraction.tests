@@ -69,7 +69,7 @@ fn has_mistake(text: Str) -> Bool {
 
 fn has_keyword(text: Str) -> Bool {
   spaced = text.replace("\r\n", " ").replace("\n", " ").replace("\t", " ")
-  lines = text.trim_prefix("\u{feff}").lower_ascii().lines().map(line => "{line.trim()}")
+  lines = text.lines().map(line => line.trim().lower_ascii())
   "{spaced} ".contains("@fragment ") or lines.any(line => line.starts_with("@fragment"))
 }
 
@@ -341,10 +341,10 @@ const keyword_places: List<Text> = [
 ]
 
 // Tries a text as a manual, as a library's manual and as a fragment's file.
-fn expect_refused_only_for_keyword(text: Str, line: Int) {
+fn expect_refused_only_for_mistake(text: Str, line: Int) {
   as_manual = Library { manuals: manuals([text]), files: Map() }
   as_fragment = Library { manuals: manuals(["\n@fragment 1"]), files: Map.of_pairs([("1", text)]) }
-  if has_keyword(text) {
+  if has_mistake(text) {
     expect refused_by_read(text)?.line == line and refusal(as_manual)?.line == line
     expect refusal(as_fragment) is some(e) and e.message.starts_with("fragment 1")
   } else {
@@ -357,7 +357,7 @@ test "the keyword is refused as a word or at a line's start, and is otherwise te
   after = each(" 1", "\t1", "", "\nb", "\r\nb", "\r", "\rb", ".example", "s", "\u{a0}1")
   (opening, closing) = each(("a", ""), ("```", "\n```"), ("::: warning", "\r\n:::"))
   word = each("@fragment", "@Fragment", "@fragmen")
-  expect_refused_only_for_keyword(
+  expect_refused_only_for_mistake(
     "{opening}\n{each(keyword_places).replace("%", word + after)}{closing}",
     2,
   )
@@ -370,7 +370,7 @@ test "so it is on a first line, in every mix of capitals" (capitals: [Bool; 8]) 
   }
 
   place = each("", "\u{feff}") + each(["%"] + keyword_places)
-  expect_refused_only_for_keyword(place.replace("%", "{word}:1"), 1)
+  expect_refused_only_for_mistake(place.replace("%", "{word}:1"), 1)
 }
 
 test "the keyword in a reference's value is the manual's mistake" {

@@ -8,6 +8,7 @@ import ./marks
 import ./markup { byte_order_mark }
 
 pub const keyword = "@fragment "
+const indent_bytes = ascii_set(" \t\r\u{c}")
 
 // A name that a reference can give.
 pub type Name = Text where is_name(it)
@@ -17,6 +18,7 @@ pub fn is_name(name: [u8]) -> Bool { name.size > 0 and name.all(c => marks.name_
 pub type Problem =
   | bad_reference
   | misplaced_keyword
+  | mistyped_reference
   | unknown_fragment(name: Text)
   | bad_fragment(name: Text)
   | badly_nested(name: Text, mistake: markup.Invalid)
@@ -29,6 +31,8 @@ pub fn Problem.message(self) -> Text {
     :bad_reference => "a reference has to be a fragment's name, followed only by marked values"
     :misplaced_keyword =>
       "@fragment may only be the start of a reference, at the beginning of its line"
+    :mistyped_reference =>
+      "a line that begins with @fragment has to be a reference, as in @fragment 0001"
     :unknown_fragment(name) => "there's no fragment {name}"
     :bad_fragment(name) => "fragment {name} has a marked value that isn't closed"
     :badly_nested(name, mistake) =>
@@ -79,10 +83,19 @@ spec fn is_word_at(text: [u8], at: Int) -> Bool {
 spec fn leads_line_at(text: [u8], at: Int) -> Bool {
   0 <= at < text.size
     and text[at..].starts_with_no_case_ascii("@fragment")
-    and any start in 0..at + 1 {
-      (start == 0 or text[start - 1] == '\n' or text[..start] == "\u{feff}")
-        and every before in start..at { text[before] is ' ' | '\t' | '\r' | '\u{c}' }
-    }
+    and follows_indent(text, at)
+}
+
+spec fn follows_indent(text: [u8], at: Int) -> Bool {
+  at <= text.size and any start in 0..at + 1 {
+    (start == 0 or text[start - 1] == '\n' or text[..start] == "\u{feff}")
+      and is_indent(text, start, at)
+  }
+}
+
+spec fn is_indent(text: [u8], start: Int, end: Int) -> Bool {
+  0 <= start <= end <= text.size
+    and every at in start..end { text[at] is ' ' | '\t' | '\r' | '\u{c}' }
 }
 
 pub fn reference(name: Str, values: [Str]) -> Text {
@@ -123,24 +136,44 @@ spec fn is_ended(body: [u8], text: [u8]) -> Bool {
   text == body or text == body + "\n" or text == body + "\r\n"
 }
 
-// Returns where the first "@fragment" is that's followed by a space, a tab or the end of its line.
-pub fn find_keyword(text: [u8]) -> Size? {
-  claim (result is none) == has_no_keyword(text)
+// Finds the first "@fragment" from `start` on that's followed by a space, a tab or the end of its
+// line, or that begins a line in any capitals. Returns where it is, and what's wrong with it if
+// it's no reference.
+pub fn find_keyword(text: [u8], start: Size = 0) -> (Size, Problem)? {
+  claim if result is some((at, _)) {
+    start <= at < text.size and is_keyword_at(text, at)
+  } else {
+    every at in start..text.size { not is_keyword_at(text, at) }
+  }
 
   word = "@fragment"
-  var from = 0
-  while text[from..].find_bytes(word) is some(distance) {
-    invariant every at in 0..from { not is_keyword_at(text, at) }
+  var from = start
+  while text[from..].find('@') is some(distance) {
+    invariant every at in start..from { not is_keyword_at(text, at) }
 
-    rest = text[from + distance + word.size..]
-    if rest.first() is none | some(' ' | '\t' | '\n') or rest.starts_with("\r\n") {
-      return from + distance
+    at = from + distance
+    if text[at..].strip_prefix(word) is some(rest)
+        and (rest.first() is none | some(' ' | '\t' | '\n') or rest.starts_with("\r\n")) {
+      return (at, :misplaced_keyword)
     }
 
-    from += distance + 1
+    if text[at..].starts_with_no_case_ascii(word) and is_first_on_line(text, at) {
+      return (at, :mistyped_reference)
+    }
+
+    from = at + 1
   }
 
   none
+}
+
+// Says whether there's at most an indent before this byte on its line.
+fn is_first_on_line(text: [u8], at: Size) -> Bool {
+  claim result == follows_indent(text, at)
+
+  above = text[..at].trim_end_chars(indent_bytes)
+  prove is_indent(text, above.size, at)
+  above.is_empty() or above.ends_with("\n") or above == byte_order_mark
 }
 
 // Returns the number of the first line that's a reference.
@@ -202,9 +235,9 @@ fn passages_for(manual: Str, files: Map<Text, Text>) -> List<Edit> {
   var passages = List<Edit>()
   for index, line in markup.lines(manual) {
     content = manual[line.start..line.end]
-    after_keyword = content.trim_prefix(keyword)
-    if find_keyword(after_keyword) is not none {
-      fail Invalid { line: index + 1, problem: :misplaced_keyword }
+    after_keyword = line.start + if is_reference(content) { keyword.size } else { 0 }
+    if find_keyword(manual[..line.end], after_keyword) is some((_, problem)) {
+      fail Invalid { line: index + 1, problem }
     }
 
     if not is_reference(content) { continue }
@@ -294,8 +327,9 @@ fn fill(call: Reference, files: Map<Text, Text>) -> Text {
   }
 
   name = call.name
-  body = body_of(files.get(name) else fail Problem.unknown_fragment(name))
-  if find_keyword(body) is not none { fail Problem.nested_reference(name) }
+  file = files.get(name) else fail Problem.unknown_fragment(name)
+  if find_keyword(file) is not none { fail Problem.nested_reference(name) }
+  body = body_of(file)
   found = marks.find_all(body) catch _ { fail Problem.bad_fragment(name) }
   var used = Set<Text>(), fillings = List<Edit>()
   for mark in found {

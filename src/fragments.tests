@@ -11,7 +11,7 @@ fn expanded(manual: Str) -> Text {
 test expanded {
   "a\r\n@fragment plain\r\nb"                     => "a\r\nOne.\n\nTwo.\r\nb"
   "\u{feff}@fragment plain "                      => "\u{feff}One.\n\nTwo."
-  "help@fragment.example\n@fragments"             => "help@fragment.example\n@fragments"
+  "help@fragment.example\nNo @fragments"          => "help@fragment.example\nNo @fragments"
   "```\n@fragment plain\n```"                     => "```\nOne.\n\nTwo.\n```"
   `@fragment bolts {{nm:4}} {{model:A}} {{nm:6}}` =>
     `{{nm:4}} then {{nm:6}} on {{model:A}} at {{volts:24}}, and {{nm:4}} again.`
@@ -29,6 +29,7 @@ fn refusal(reference_text: Str) -> Problem? {
 test refusal {
   ""                           => :bad_reference
   "../plain"                   => :bad_reference
+  "@Fragment"                  => :bad_reference
   "plain words"                => :bad_reference
   `bolts and {{nm:4}}`         => :bad_reference
   `bolts {{nm}}`               => :bad_reference
@@ -41,6 +42,8 @@ test refusal {
   `bolts {{nm:4}} {{model:A}}` => :missing_value("bolts", "nm#2")
   `plain {{nm:4}}`             => :unused_value("plain", "nm")
 }
+
+expect expanded("a\n@fragments") fails Invalid { line: 2, problem: :mistyped_reference }
 
 test "a fragment's file gives back its passage, however that begins and ends" (middle: Text) {
   body = each("", "\u{feff}") + middle + each("", "\r", "\n", "\r\n")
