@@ -562,6 +562,17 @@ test "update refuses a new manual that has an old one's name" with scenarios {
   })
 }
 
+test "update refuses a second --add" with scenarios {
+  with_files(
+    [("lib/manuals/a.md", cool), ("one/b.md", "# Doors\n"), ("two/c.md", "# Ropes\n")],
+    () => {
+      result = run_command("update lib out --add one --add two")
+      expect result.exit_code == 2 and result.stdout == "" and result.stderr.contains("--add")
+      expect read_file("out/manuals/a.md") is none
+    },
+  )
+}
+
 test "update refuses a reference to no fragment" with scenarios {
   with_files([("lib/fragments/cool.md", cool), ("new/b.md", cool)], () => {
     write_file("lib/manuals/a.md", "@fragment cool\n\n@fragment 0009\n")
