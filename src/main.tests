@@ -573,6 +573,35 @@ test "update refuses a second --add" with scenarios {
   )
 }
 
+table Argument | written: Str      | folder: Str? {
+  add_one      | "--add one"       | "one"
+  add_two      | "--add=two"       | "two"
+  operand      | "two"             | "two"
+  similarity   | "--similarity 90" | none
+  min_saving   | "--min-saving=5"  | none
+  by_section   | "--by-section"    | none
+}
+
+type Arguments = List<Argument> where it.size <= 4
+
+test "each folder that an update is given is in the new library, or nothing is written" (
+  arguments: Arguments,
+  comes_first: Bool,
+) with scenarios {
+  extra = arguments.map(argument => argument.written).join(" ")
+  folders = arguments.filter_map(argument => argument.folder)
+  with_files([("lib/manuals/a.md", cool), ("one/one.md", cool), ("two/two.md", cool)], () => {
+    result =
+      run_command(if comes_first { "update {extra} lib out" } else { "update lib out {extra}" })
+    if result.exit_code == 0 {
+      expect folders.all(folder => read_file("out/manuals/{folder}.md") is not none)
+    }
+
+    expect result.exit_code == if folders.size > 1 or arguments.has(:operand) { 2 } else { 0 }
+    expect (read_file("out/manuals/a.md") is not none) == (result.exit_code == 0)
+  })
+}
+
 test "update refuses a reference to no fragment" with scenarios {
   with_files([("lib/fragments/cool.md", cool), ("new/b.md", cool)], () => {
     write_file("lib/manuals/a.md", "@fragment cool\n\n@fragment 0009\n")
