@@ -70,6 +70,8 @@
   widened follows its labels, even if an editor has put `{{torque#2}}` above `{{torque}}`.
 - In fragments.txt, an old fragment's blocks are those of its passage, read by itself. One whose
   file and references are larger than its copies "costs" the difference.
+- A second `--add` is refused even if it names the same folder. If `--min-saving` or `--similarity`
+  is repeated, the last one counts.
 - `update` looks for mistakes in LIBRARY first, then for a name that's taken, and then for mistakes
   in the markup of MANUALS. Names are compared exactly, with their folders.
 - `update` copies only manuals and fragments. Like `expand`, it gives no warning of other files that

@@ -215,8 +215,20 @@ fn run(command: Command) {
   }
 }
 
+// cli keeps only the last value of a repeated option. Its `reject_repeats` would refuse every
+// option that's repeated, and with a List its help would say that --add can be.
+fn repeats_add() -> Bool {
+  words = Env.args().map(word => "{word.text()}")
+  options = words[..words.find("--") else words.size]
+  options.count(word => word.cut('=').0 == "--add") > 1
+}
+
 fn main() -> u8 {
   command = cli.read<Command>("passages") catch e { return cli.report(e) }
+  if repeats_add() {
+    return cli.report(cli.invalid("passages", "--add was given twice"))
+  }
+
   run(command) catch failure {
     return match failure {
       corpus.Invalid(e) => report(1, "{e}")

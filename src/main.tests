@@ -573,6 +573,14 @@ test "update refuses a second --add" with scenarios {
   )
 }
 
+test "but not an operand that's named like it, or another option that's repeated" with scenarios {
+  with_files([("lib/manuals/a.md", cool), ("one/b.md", cool)], () => {
+    expect run_command("update --add one --min-saving 500 --min-saving 1 -- lib --add").exit_code
+      == 0
+    expect read_file("--add/manuals/b.md") == "@fragment 0001\n"
+  })
+}
+
 table Argument | written: Str      | folder: Str? {
   add_one      | "--add one"       | "one"
   add_two      | "--add=two"       | "two"
