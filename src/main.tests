@@ -207,6 +207,13 @@ test "a decimal number is no marker, and an e-mail address is no reference" with
   expect_summary(first, second, no_fragments, "212 bytes before, 212 after", "1 group")
 }
 
+test "a copy whose values aren't marked is a near match" with scenarios {
+  first = "2. Tighten the bolts to \{\{torque:45 Nm}}.\n\n"
+    + "On the \{\{model:EX-200}}, set the air gap to \{\{gap:0.3 mm}}.\n"
+  second = "2. Tighten the bolts to 60 Nm.\n\nOn the EX-200, set the air gap to 0.3 mm.\n"
+  expect_summary(first, second, no_fragments, "177 bytes before, 177 after", "2 groups")
+}
+
 test "a fragment that's saved with a byte-order mark expands as it did before" with scenarios {
   with_tool(() => {
     expect run_command("extract in out").exit_code == 0
@@ -545,6 +552,37 @@ test "update keeps what an editor wrote, and reports it by the whole manuals' li
     expect run_command("update lib strict --add new --similarity 95").exit_code == 0
     expect read_file("strict/near-matches.txt") is some(strict) and not strict.contains("a.md")
   })
+}
+
+test "update lists a plain copy of any one use of a fragment" with scenarios {
+  with_files(
+    [
+      ("lib/fragments/0001.md", "Use \{\{oil}} only.\n"),
+      ("lib/manuals/a.md", "@fragment 0001 \{\{oil:ISO VG 220}}\n"),
+      ("lib/manuals/b.md", "@fragment 0001 \{\{oil:light chain grease}}\n"),
+      ("new/c.md", "Use light chain grease only.\n"),
+    ],
+    () => {
+      expect run_command("update lib out --add new") == printing([
+        "3",
+        "1, with 2 references",
+        "95 bytes before, 123 after",
+        "1 group",
+        "1 manual, 0 fragments, 0 references",
+        "0 fragments",
+      ])
+      expect read_file("out/near-matches.txt") == """
+        Near match 1
+          Wording 1 (paragraph, 2 copies)
+            | Use \{\{oil}} only.
+            at a.md:1, b.md:1
+          Wording 2, against 1 (paragraph, 1 copy)
+            | Use [-\{\{oil}}-]\{+light chain grease+} only.
+            at c.md:1
+
+        """
+    },
+  )
 }
 
 test "one byte takes the singular too" with scenarios {
