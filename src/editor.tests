@@ -2,8 +2,9 @@
 // would.
 import random { Rng }
 
-// `wording` is the block's text with its values left out, and `place` is its file and lines.
-data Block { words: List<Text>, wording: Text, place: Text }
+// `wording` is the block's text with its values left out, and `place` is its file and lines. `words`
+// has the name of each value, and `read_words` its text.
+data Block { words: List<Text>, read_words: List<Text>, wording: Text, place: Text }
 
 pub data Drawn { manuals: List<(Text, Text)>, blocks: List<Block> }
 
@@ -21,6 +22,22 @@ fn draw_wording(edit rng: Rng) -> (List<Text>, Text) {
   }
 }
 
+// Returns the wording with a value in each mark, and its words as they then read.
+fn draw_values(edit rng: Rng, words: [Text], wording: Str) -> (Text, List<Text>) {
+  var text = "", read_words = words.filter(word => word != "model")
+  for at, part in wording.split_text("}}").list() {
+    if at > 0 {
+      value = List.filled_by(rng.below(4), _ => vocabulary[rng.below(vocabulary.size)])
+      text.add(":{value.join(" ")}}}")
+      read_words.extend(value)
+    }
+
+    text.add(part)
+  }
+
+  (text, read_words)
+}
+
 // Wordings recur, so that they have many places, and some of them go into fragments.
 pub fn draw(seed: u64) -> Drawn {
   var rng = random.new(seed), drawn = Drawn { manuals: [], blocks: [] }
@@ -32,8 +49,9 @@ pub fn draw(seed: u64) -> Drawn {
       first = text.count("\n") + 1
       last = first + wording.count("\n")
       place = if first == last { "{name}:{first}" } else { "{name}:{first}-{last}" }
-      drawn.blocks.push(Block { words, wording, place })
-      text.add(wording.replace("}}", ":EX-{rng.below(2)}}}") + "\n".repeat(2 + rng.below(2)))
+      (written, read_words) = draw_values(edit rng, words, wording)
+      drawn.blocks.push(Block { words, read_words, wording, place })
+      text.add(written + "\n".repeat(2 + rng.below(2)))
     }
 
     drawn.manuals.push((name, text))
@@ -42,13 +60,15 @@ pub fn draw(seed: u64) -> Drawn {
   drawn
 }
 
-fn is_near(one: Block, other: Block, similarity: Int) -> Bool {
-  shared = vocabulary.sum(word => {
-    min(one.words.count(w => w == word), other.words.count(w => w == word))
-  })
+fn share_enough(one: [Text], other: [Text], similarity: Int) -> Bool {
+  shared = vocabulary.sum(word => min(one.count(w => w == word), other.count(w => w == word)))
+  shared > 0 and shared * 100 >= max(one.size, other.size) * similarity
+}
 
+fn is_near(one: Block, other: Block, similarity: Int) -> Bool {
   one.wording != other.wording
-    and shared * 100 >= max(one.words.size, other.words.size) * similarity
+    and (share_enough(one.words, other.words, similarity)
+      or share_enough(one.read_words, other.read_words, similarity))
 }
 
 // Returns the text that's left once the changes that it shows are made.
@@ -79,7 +99,8 @@ pub fn expect_every_near_block(report: Str, drawn: Drawn, similarity: Int) -> In
   listed = listed_places(report)
   var near_blocks = 0
   for block in drawn.blocks {
-    others = drawn.blocks.filter(other => is_near(block, other, similarity))
+    copies = drawn.blocks.filter(other => other.wording == block.wording)
+    others = drawn.blocks.filter(other => copies.any(own => is_near(own, other, similarity)))
     if others.is_empty() { continue }
     near_blocks += 1
     (group, wording) = listed.get(block.place) else panic("{block.place} isn't listed")
