@@ -40,6 +40,9 @@
   copy.
 - Near matches are between single blocks, whether or not those went into fragments. They're grouped
   by chains of likeness, and their line numbers are those of the original manuals.
+- Two blocks are both read by their values' names, or both by their texts, and never one each way. A
+  value's text joins what touches it, so `M{{size:8}}x20` is the one word `M8x20`.
+- near-matches.txt shows a value by its name, even where its text made the match.
 - An accent is the same whether it's typed with its letter or after it, when near matches are
   sought. `ß` matches `SS`, but Turkish `ı` doesn't match `I`.
 - A marked value ends at the first `}}` on its line, and can't hold `{{`. One that's left open, or

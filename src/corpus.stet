@@ -232,6 +232,21 @@ pub fn Corpus.gap_above(self, position: Size) -> Str {
   @manuals[entry.manual].text[@entries[position - 1].block.end..entry.block.start]
 }
 
+pub fn Corpus.has_values(self, wording: Size) -> Bool {
+  not @entries[@wordings[wording].positions[0]].values.is_empty()
+}
+
+// Returns the copies of a wording as a reader sees them, with 45 Nm for {{torque:45 Nm}}. Copies
+// that have the same values count once.
+pub fn Corpus.readings(self, wording: Size) -> List<Text> {
+  var seen = Set<List<Size>>()
+  @wordings[wording].positions.filter(at => seen.add(@entries[at].values)).map(at => {
+    text = @text_of(at, 1)
+    found = marks.find_all(text) catch _ { panic("the corpus has no unclosed values") }
+    marks.replace(text, found, (_, mark) => marks.text_of(text, mark))
+  })
+}
+
 // Returns, for each marked value of a passage, the ids of what its copies have there.
 pub fn Corpus.columns(self, passage: Passage) -> List<parameters.Column> {
   var columns = List<parameters.Column>()

@@ -2,8 +2,8 @@
 // would.
 import random { Rng }
 
-// `wording` is the block's text with its values left out, and `place` is its file and lines. `words`
-// has the name of each value, and `read_words` its text.
+// `wording` is the block's text with its values left out, and `place` is its file and lines.
+// `words` has the name of each value, and `read_words` its text.
 data Block { words: List<Text>, read_words: List<Text>, wording: Text, place: Text }
 
 pub data Drawn { manuals: List<(Text, Text)>, blocks: List<Block> }

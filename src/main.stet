@@ -7,6 +7,7 @@ import system
 import ./corpus
 import ./extraction
 import ./folders
+import ./likeness { Percent }
 import ./near
 import ./reports
 import ./updating
@@ -18,16 +19,16 @@ type Command =
   | update(library: cli.File, out: cli.File, UpdateOptions)  // share more, and keep what's shared
 
 data Options {
-  min_saving: Bytes = 1,          // make a fragment only if it saves this much
-  similarity: near.Percent = 75,  // list blocks that share this much of their words
-  by_section: Bool,               // keep each fragment to one section
+  min_saving: Bytes = 1,     // make a fragment only if it saves this much
+  similarity: Percent = 75,  // list blocks that share this much of their words
+  by_section: Bool,          // keep each fragment to one section
 }
 
 data UpdateOptions {
-  add: cli.File?,                 // add the manuals in this folder
-  min_saving: Bytes = 1,          // make a new fragment only if it saves this much
-  similarity: near.Percent = 75,  // list blocks that share this much of their words
-  by_section: Bool,               // keep each new fragment to one section
+  add: cli.File?,            // add the manuals in this folder
+  min_saving: Bytes = 1,     // make a new fragment only if it saves this much
+  similarity: Percent = 75,  // list blocks that share this much of their words
+  by_section: Bool,          // keep each new fragment to one section
 }
 
 type Bytes = Int where it >= 1
@@ -75,7 +76,7 @@ fn extract(manuals: Path, out: Path, options: Options) {
   require_manuals(contents.documents, contents.skipped)
   var source = corpus.read(contents.documents)
   extracted = extraction.extract(edit source, options.min_saving, options.by_section)
-  groups = near.find_groups(source.wordings, options.similarity)
+  groups = near.find_groups(source, options.similarity)
   for_editor = [reports.fragment_uses(source, extracted), reports.near_matches(source, groups)]
   summary = reports.summary(source, extracted, groups)
   files = extraction.checked_files(extracted.library, for_editor, contents.documents)
@@ -150,7 +151,7 @@ fn update(library_folder: Path, out: Path, new_folder: Path?, options: Options) 
   manuals = with_added(extraction.expand(before), new_folder)
   var source = corpus.read(manuals)
   updated = updating.update(before, edit source, options.min_saving, options.by_section)
-  groups = near.find_groups(source.wordings, options.similarity)
+  groups = near.find_groups(source, options.similarity)
   for_editor = [reports.library_uses(source, updated), reports.near_matches(source, groups)]
   summary = reports.update_summary(source, updated, groups)
   files = extraction.checked_files(updated.library, for_editor, manuals)

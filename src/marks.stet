@@ -154,6 +154,11 @@ pub fn parameter(label: Str) -> Text {
   "\{\{{label}}}"
 }
 
+// Returns what a value says, without its name and braces.
+pub fn text_of(text: Str, value: Mark) -> Str {
+  text[value.start + "\{\{:".size + value.label.size..value.end - "}}".size]
+}
+
 // Returns the text with each mark replaced by what `replacement` gives for it and its index.
 pub fn replace<E>(text: Str, found: [Mark], replacement: fn(Size, Mark) -> Text fails E) -> Text {
   var replaced = "", done = 0

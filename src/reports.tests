@@ -10,7 +10,7 @@ test "each variant is shown against the wording that it's near" {
   documents =
     manuals(["- a b c x\n\n  d", "- a b y x\n\n  d", "- a b c d\n\n  d\n- a b c d\n\n  d"])
   source = corpus.read(documents)
-  expect near_matches(source, near.find_groups(source.wordings, 75)).text == """
+  expect near_matches(source, near.find_groups(source, 75)).text == """
     Near match 1
       Wording 1 (list item, 2 copies)
         | - a b c d
@@ -34,6 +34,6 @@ test "each variant is shown against the wording that it's near" {
 test "a long list of places is split into lines" {
   documents = manuals(["- a b c d\n".repeat(5), "- a b c x"])
   source = corpus.read(documents)
-  expect near_matches(source, near.find_groups(source.wordings, 75)).text
+  expect near_matches(source, near.find_groups(source, 75)).text
     .contains("    at a.md:1, a.md:2, a.md:3, a.md:4\n    at a.md:5\n")
 }
