@@ -64,7 +64,7 @@ def expanded(manual, fragments):
     return re.sub(r"(?m)^@fragment (\d+)(.*)$", fill, manual)
 
 
-def check(name, manuals, largest_share, *options):
+def check(name, manuals, largest_share, *options, timeout=300):
     top = pathlib.Path(name)
     (top / "in").mkdir(parents=True)
     for at, text in enumerate(manuals):
@@ -72,7 +72,7 @@ def check(name, manuals, largest_share, *options):
 
     started = time.time()
     for arguments in (["extract", "in", "library", *options], ["expand", "library", "back"]):
-        subprocess.run([os.environ["PROGRAM"], *arguments], cwd=top, check=True, timeout=300)
+        subprocess.run([os.environ["PROGRAM"], *arguments], cwd=top, check=True, timeout=timeout)
     print(f"{name}: {sum(map(len, manuals)):,} bytes in {time.time() - started:.1f} s", flush=True)
 
     for at, text in enumerate(manuals):
@@ -135,6 +135,25 @@ def check_update(name, manuals, old_count, largest_share, *options):
         check_sections([text for fragment, text in new.items() if fragment not in old])
 
 
+def check_own_values(name, count, size):
+    """Every step of every copy has its own values. One more manual has some steps with none marked."""
+    words = WORDS[:300]
+    steps = [
+        f"- {' '.join(rng.sample(words, 10))} {{{{model:@}}}} to {{{{torque:%}}}}."
+        for _ in range(size // count // 105)
+    ]
+    manuals = [
+        [step.replace("@", f"EX-{at}").replace("%", f"{rng.randrange(10_000)} Nm") for step in steps]
+        for at in range(count)
+    ]
+    plain = [re.sub(r"\{\{\w+:|\}\}", "", rng.choice(manuals)[line]) for line in range(100)]
+    check(name, ["\n".join(lines) + "\n" for lines in manuals + [plain]], 0.5, timeout=60)
+    report = pathlib.Path(name, "library", "near-matches.txt").read_text()
+    assert report.count("Near match ") == len(plain)
+    for line, group in enumerate(report.split("Near match ")[1:], 1):
+        assert sorted(re.findall(r"\d+\.md:\d+", group)) == sorted(f"{at}.md:{line}" for at in range(count + 1))
+
+
 copied = copied_manuals(60, 250)
 check("copied", copied, 0.3)
 whole = "\n\n".join(block() for _ in range(20_000))
@@ -147,3 +166,4 @@ check_update("identical-added", [whole.replace("@", f"EX-{at}") for at in range(
 check_update("one-step-added", ["- Check that the landing door on this floor locks.\n" * 3000] * 3, 1, 0.03)
 check("by-section", copied, 0.3, "--by-section")
 check_update("added-by-section", copied, 10, 0.3, "--by-section")
+check_own_values("own-values", 60, 30_000_000)
