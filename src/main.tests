@@ -784,12 +784,37 @@ test "the top of a manual is a section, and so is each of two headings in a row"
   })
 }
 
-test "a box or an item with a heading inside stays whole in its manual" with scenarios {
+test "a heading inside a box or an item starts no section" with scenarios {
   block = each("::: warning\n{pit}:::\n", "1. Go down.\n\n   {pit.replace("\n\n", "\n   ")}")
   text = "{cool}\n{block}\n{notice}"
+  with_files([("in/a.md", text), ("in/b.md", text), ("lib/manuals/c.md", text)], () => {
+    expect run_command(
+      each("extract in out --by-section", "update lib out --add in --by-section")
+    ).exit_code == 0
+    expect read_file("out/manuals/a.md") == "@fragment 0001\n"
+    expect read_file("out/fragments/0001.md") == text
+  })
+}
+
+test "a warning that has a title goes into its section's fragment" with scenarios {
+  section = """
+    # Brake
+
+    ::: warning
+    ### Danger
+    Lock the main switch before you touch the brake.
+    :::
+
+    1. Check the air gap with a feeler gauge.
+       #### Worn linings
+       Replace both at once.
+
+    """
+  text = "{section}\n{doors.trim_prefix("#")}"
   with_files([("in/a.md", text), ("in/b.md", text)], () => {
-    expect run_command("extract in out --by-section").exit_code == 0
-    expect read_file("out/manuals/a.md") == "@fragment 0002\n\n{block}\n@fragment 0001\n"
+    expect run_command("extract in out --by-section")
+      == summary(2, "2, with 4 references", "518 bytes before, 320 after")
+    expect read_file("out/fragments/0001.md") == section
   })
 }
 
