@@ -104,7 +104,5 @@ pub fn documents_of(made: [List<Block>]) -> List<Document> {
   manuals(texts.map(text => text[..]))
 }
 
-// Says of each line whether it's a heading. No drawn listing has a line that begins with #.
-pub fn heading_flags(text: Str) -> List<Bool> {
-  text.trim_prefix("\u{feff}").lines().map(line => line.trim().starts_with("#"))
-}
+// Says whether a whole block is a heading. One that's inside a box or an item doesn't count.
+pub fn is_heading(block: Str) -> Bool { block.trim().starts_with("#") }

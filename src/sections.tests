@@ -1,20 +1,17 @@
 import ./corpus { Document }
 import ./extraction
+import ./fragments
 import ./outlines
-import ./samples { heading_flags, manuals }
+import ./samples { is_heading, manuals }
 
-// The model makes each section a manual of its own, and leaves out a block that's in two.
+// The model makes each section a manual of its own.
 fn sections_of(text: Str) -> List<Text> {
-  var spans = List<(Size, Size)>(), is_open = false
+  var spans = List<(Size, Size)>()
   for block in markup.parse(text) {
-    flags = heading_flags(text[block.start..block.end])
-    if flags[1..].has(true) {
-      is_open = false
-    } else if is_open and not flags[0] {
-      spans[spans.size - 1].1 = block.end
-    } else {
+    if spans.is_empty() or is_heading(text[block.start..block.end]) {
       spans.push((block.start, block.end))
-      is_open = true
+    } else {
+      spans[spans.size - 1].1 = block.end
     }
   }
 
@@ -31,7 +28,7 @@ fn fragments_of(documents: [Document], min_saving: Int, by_section: Bool) -> Lis
 // Returns whether the option made a difference.
 fn expect_same_as_model(documents: [Document], min_saving: Int) -> Bool {
   made = fragments_of(documents, min_saving, by_section: true)
-  expect made.all(texts => not heading_flags(texts[0])[1..].has(true))
+  for texts in made { expect sections_of(texts[0]).size == 1 }
   apart = documents
     .flat_map(manual => sections_of(manual.text))
     .map(text => { Document { name: "", text } })
@@ -54,4 +51,16 @@ test "so are many that would be shared otherwise without the option" {
   set_time_limit(120s)
   are_different = List.filled_by(1000, seed => expect_same_as_model(drawn_manuals(u64(seed)), 1))
   expect are_different.count(is_different => is_different) > 150
+}
+
+// This one doesn't rely on the parser: the drawn blocks are known by how they were written.
+test "a section that two manuals have is one fragment, whatever its blocks hold" (seed: u64) {
+  for drawn in outlines.draw(seed) {
+    blocks = drawn.blocks.map(((start, end)) => drawn.text[start..end])
+    section = "# Care of the machine room and the pit"
+      + blocks.filter(block => not is_heading(block)).map(block => "\n\n{block}").join("")
+    documents = manuals([section, section])
+    expect fragments_of(documents, 1, by_section: true).map(texts => texts[0])
+      == [fragments.file_of(section)]
+  }
 }

@@ -1,7 +1,7 @@
 import random
 import ./edited { Cut, Drawn, label_of, marks_of, name_of, reference_to, with_marks }
 import ./markup
-import ./samples { heading_flags, manuals }
+import ./samples { is_heading, manuals }
 
 // Updates a library of these manuals and fragments, and checks that it expands as it did. It fails
 // only if the old library doesn't expand.
@@ -157,15 +157,13 @@ fn model_reuse(edit model: Drawn, name: Str, file: Str) -> Bool {
 }
 
 // Gives extract each stretch of free blocks as a manual of its own. By section, a heading begins
-// another stretch, and a block with one inside it is in none.
+// another stretch.
 fn model_share(edit model: Drawn, min_saving: Int, by_section: Bool) {
   var stretches = List<Cut>()
   for manual, whole in model.whole {
     var is_parted = false
     for block in markup.parse(whole.text) {
-      flags = heading_flags(whole.text[block.start..block.end])
-      if by_section and flags.has(true) { is_parted = true }
-      if by_section and flags[1..].has(true) { continue }
+      if by_section and is_heading(whole.text[block.start..block.end]) { is_parted = true }
       if not replace(edit is_parted, false)
           and stretches.last() is some(last)
           and last.manual == manual
