@@ -1,9 +1,7 @@
 # Notes
 
 ## Open questions about the spec
-- **With `--by-section`, should a box or a list item be shared if it has a heading inside it?**
-  Taken as no. To part it above the heading would break rule 2, and to share it whole would break
-  rule 11. So it stays in each manual, and what's above and below it is still shared.
+None.
 
 ## Rules that must always hold
 1. Expanding the references gives me back every manual, byte for byte.
@@ -21,7 +19,8 @@
    its place and names the same fragment.
 10. No reference that an update adds begins or ends partway through a list item or a box, or stands
     for different wording, however the library was edited.
-11. With `--by-section`, no new fragment has a heading anywhere but on its first line.
+11. With `--by-section`, no new fragment runs from one section into the next. A heading inside a box
+    or a list item starts no section.
 
 ## Other rules
 - A saving is the bytes of the copies, less those of the fragment and the references. Passages are

@@ -37,6 +37,7 @@ pub type Corpus {
   pub readonly values: List<Value>,
 }
   claim are_blocks_of(@manuals, @entries)
+  claim hide_no_section(@manuals, @entries)
   claim lists_positions(@wordings, @entries)
   claim every value in @values { not value.text.has('\n') }
 
@@ -46,6 +47,21 @@ spec fn are_blocks_of(manuals: [Document], entries: [Entry]) -> Bool {
     entry.manual < manuals.size
       and markup.is_whole(manuals[entry.manual].text, entry.block)
       and (entry.gap is none or (at > 0 and entries[at - 1].manual == entry.manual))
+  }
+}
+
+// A run of blocks can only go into another section by going into a heading block.
+spec fn hide_no_section(manuals: [Document], entries: [Entry]) -> Bool {
+  every at, entry in entries {
+    entry.manual < manuals.size
+      and markup.starts_no_section(
+        manuals[entry.manual].text,
+        entry.block.start + 1,
+        entry.block.end,
+      )
+      and (entry.gap is none
+        or (at > 0
+          and markup.goes_on(manuals[entry.manual].text, entries[at - 1].block, entry.block)))
   }
 }
 
@@ -79,11 +95,18 @@ pub fn read(manuals: [Document]) -> Corpus {
   var wording_ids = Map<Text, Size>(), value_ids = Map<Text, Size>(), gap_ids = Map<Text, Size>()
   for index, manual in manuals {
     invariant are_blocks_of(manuals, entries) and lists_positions(wordings, entries)
+    invariant hide_no_section(manuals, entries)
 
     var previous_end: Size? = none
-    for block in blocks_of(manual) {
+    blocks = blocks_of(manual)
+    for at, block in blocks {
       invariant are_blocks_of(manuals, entries) and lists_positions(wordings, entries)
-      invariant previous_end is none or (entries.last() is some(last) and last.manual == index)
+      invariant hide_no_section(manuals, entries)
+      invariant previous_end is none
+        or (at > 0
+          and entries.last() is some(last)
+          and last.manual == index
+          and last.block == blocks[at - 1])
 
       text = manual.text[block.start..block.end]
       found = values_in(manual, block.start, block.end)
@@ -138,6 +161,8 @@ fn blocks_of(manual: Document) -> List<markup.Block> {
   claim if succeeds {
     every block in result { markup.is_whole(manual.text, block) }
   }
+
+  claim if succeeds { markup.shows_sections(manual.text, result) }
 
   refuse_references(manual)
   markup.parse(manual.text) catch e { fail badly_nested(manual, e) }

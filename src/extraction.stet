@@ -29,8 +29,8 @@ pub fn extract(edit source: Corpus, min_saving: Int, by_section: Bool) -> Extrac
     every earlier in result.shared[..i] { search.are_apart(earlier.passage, later.passage) }
   }
 
-  var is_taken = List.filled(source.entries.size, false)
-  if by_section { sections.divide(edit source, edit is_taken) }
+  if by_section { sections.divide(edit source) }
+  is_taken = List.filled(source.entries.size, false)
   shared = share(source, is_taken, min_saving, big.Integer.from_int(0))
   library = Library {
     manuals: rewrite.with_references(source, shared),
@@ -53,7 +53,7 @@ pub fn share(
       and every line in fragment.references { fragments.is_reference_line(line) }
   }
 
-  claim if sections.is_divided(source, is_taken) {
+  claim if sections.is_divided(source) {
     every fragment in result { rewrite.is_cut_from_section(source.manuals, fragment.file) }
   }
 

@@ -191,11 +191,9 @@ fn replaced_spans(rewritten: Str, files: Map<Text, Text>) -> List<(Size, Size)> 
 
 test "no fragment begins or ends inside an item or a box" {
   set_time_limit(120s)
-
-  // Less is shared by section, since many drawn items and boxes have a heading inside.
-  (by_section, seeds) = each((false, 300), (true, 400))
+  by_section = each(false, true)
   var references = 0
-  for seed in 0..seeds {
+  for seed in 0..400 {
     drawn = outlines.draw(u64(seed))
     documents = manuals(drawn.map(outline => outline.text[..]))
     library = extracted(documents, by_section: by_section).library

@@ -74,36 +74,20 @@ pub fn parse(text: Str) -> List<Block> {
     every block in result { is_whole(text, block) }
   }
 
+  claim if succeeds { shows_sections(text, result) }
+
   rows = classify(text)
-  group_rows(rows).map(group => Block {
+  groups = group_rows(rows)
+  blocks = groups.map(group => Block {
     kind: group.kind,
     start: rows[group.first].line.start,
     end: rows[group.last].line.end,
     first_line: group.first + 1,
     last_line: group.last + 1,
   })
-}
 
-// Returns where each heading line starts, even one in a box or an item. A listing has none.
-pub fn headings(text: Str) -> List<Size> {
-  claim if succeeds { lists_headings(text, result) }
-
-  var starts = List<Size>(), open = Enclosures {}
-  found = lines(text)
-  for index, line in found {
-    invariant open.nesting() == nesting_at(text, found, index)
-    invariant starts.is_sorted()
-    invariant every start in starts { index > 0 and start <= found[index - 1].start }
-    invariant every at in 0..index {
-      if is_heading_line(text, found, at) { starts.has(found[at].start) }
-    }
-
-    content = text[line.start..line.end].trim()
-    if open.listing is none and is_heading(content) { starts.push(line.start) }
-    _ = open.read(content, index + 1)
-  }
-
-  starts
+  prove shows_sections(text, blocks) by { groups_show_sections(text, rows, groups, blocks) }
+  blocks
 }
 
 // Says whether a cut just before this row, with `group` above it, would split a box or an item.
@@ -135,11 +119,27 @@ spec fn divides(groups: [Group], rows: [Row], end: Int) -> Bool {
 fn group_rows(rows: [Row]) -> List<Group> {
   claim divides(result, rows, rows.size)
   claim every group in result { may_begin(rows, group.first) and may_end(rows, group.last) }
+  claim every at in 0..rows.size {
+    if starts_section(rows, at) {
+      any group in result { group.first == at }
+    }
+  }
 
   var groups = List<Group>()
   for at, row in rows {
     invariant divides(groups, rows, at)
     invariant every group in groups { may_begin(rows, group.first) }
+    invariant every done in 0..at {
+      if starts_section(rows, done) {
+        any group in groups { group.first == done }
+      }
+    }
+
+    invariant if groups.last() is some(open) {
+      rows[open.last].role is not :blank
+        and (open.kind is not :item or item_reaches(rows, open.first, at - 1))
+    }
+
     invariant every item in 0..at {
       if item_reaches(rows, item, at - 1) {
         groups.last() is some(open)

@@ -45,15 +45,17 @@ test "a block leaves out the byte-order mark and its last line ending" {
   expect parse(text).map(block => text[block.start..block.end]) == ["é\r\nb ", "  c\r"]
 }
 
-fn heading_lines(text: Str) -> List<Int> { headings(text).map(at => text[..at].count("\n") + 1) }
+fn heading_lines(text: Str) -> List<Int> {
+  parse(text).filter(block => block.kind is :heading).map(block => block.first_line)
+}
 
 test heading_lines {
   "# Care\n## Pit\nSweep.\n#######\tTest"     => [1, 2, 4]
   "\u{feff}# Care\r\n\r\n\u{c}  # Pit\r\n"    => [1, 3]
   "#5 bolts\n#\n## \n- # Pit\nSee # 2"        => []
-  "- a\n\n  # Pit\n::: warning\n# Pit\n:::"   => [3, 5]
+  "- a\n\n  # Pit\n::: warning\n# Pit\n:::"   => []
   "```\n# a\n```\n# Pit\n- ~~~\n  # b\n  ~~~" => [4]
-  "::: note\n```\n# a\n```\n# Pit\n:::"       => [5]
+  "::: note\n```\n# a\n```\n# Pit\n:::"       => []
 }
 
 test "boxes and listings have to be balanced" {

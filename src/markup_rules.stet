@@ -9,7 +9,9 @@ spec fn are_lines(text: [u8], found: [Line]) -> Bool { are_lines_up_to(text, fou
 spec fn are_lines_up_to(text: [u8], found: [Line], end: Int) -> Bool {
   top = if text.starts_with("\u{feff}") { 3 } else { 0 }
   (every i, line in found {
-    is_line(text, line) and line.start == if i == 0 { top } else { after(text, found[i - 1]) }
+    is_line(text, line)
+      and line.start < text.size
+      and line.start == if i == 0 { top } else { after(text, found[i - 1]) }
   }) and end == if found.size == 0 { top } else { after(text, found[found.size - 1]) }
 }
 
@@ -17,6 +19,7 @@ spec fn is_line(text: [u8], line: Line) -> Bool {
   line.end <= text.size
     and (every at in line.start..line.end { text[at] != '\n' })
     and (line.end == text.size or text[line.end] == '\n' or appears_at(text, "\r\n", line.end))
+    and not (line.start < line.end and appears_at(text, "\r\n", line.end - 1))
 }
 
 // Says whether this is one line of the text, from its beginning to its end.
@@ -226,27 +229,97 @@ pub spec fn is_whole_span(text: [u8], start: Int, end: Int) -> Bool {
     and any last: Block { is_whole(text, last) and last.end == end }
 }
 
-// Says whether this line is a heading, at any depth of boxes and items.
-spec fn is_heading_line(text: [u8], found: [Line], at: Int) -> Bool {
-  0 <= at < found.size
-    and nesting_at(text, found, at).fence.size == 0
-    and is_title(text_of(text, found[at]).trim())
+// Says whether this row is a heading that's inside no box, listing or item.
+spec fn starts_section(rows: [Row], at: Int) -> Bool {
+  may_begin(rows, at) and rows[at].role == :begins(:heading)
 }
 
-// Says whether no heading line starts in `text[from..to]`.
-pub spec fn has_no_heading(text: [u8], from: Int, to: Int) -> Bool {
-  any found: List<Line> {
-    are_lines(text, found) and every at, line in found {
-      if from <= line.start < to { not is_heading_line(text, found, at) }
-    }
+// Says whether no section starts in `text[from..to]`.
+pub spec fn starts_no_section(text: [u8], from: Int, to: Int) -> Bool {
+  every rows: List<Row> {
+    if are_rows(text, rows) { has_no_start(rows, from, to) }
   }
 }
 
-// Says whether these offsets are in order, and have the start of each heading line among them.
-pub spec fn lists_headings(text: [u8], starts: [Size]) -> Bool {
-  starts.is_sorted() and any found: List<Line> {
-    are_lines(text, found) and every at, line in found {
-      if is_heading_line(text, found, at) { starts.has(line.start) }
+spec fn has_no_start(rows: [Row], from: Int, to: Int) -> Bool {
+  every at, row in rows {
+    if from <= row.line.start < to { not starts_section(rows, at) }
+  }
+}
+
+// Says whether a section starts only on the first line of a heading block, from the first of these
+// blocks to the last.
+pub spec fn shows_sections(text: [u8], blocks: [Block]) -> Bool {
+  every at, block in blocks {
+    starts_no_section(text, block.start + 1, block.end)
+      and (at == 0 or goes_on(text, blocks[at - 1], block))
+  }
+}
+
+// Says whether a block is a heading, or else begins in the section where the one above it ends.
+pub spec fn goes_on(text: [u8], above: Block, block: Block) -> Bool {
+  block.kind is :heading or starts_no_section(text, above.end, block.start + 1)
+}
+
+proof fn groups_show_sections(text: [u8], rows: [Row], groups: [Group], blocks: [Block]) {
+  require are_rows(text, rows) and divides(groups, rows, rows.size)
+  require every at in 0..rows.size {
+    if starts_section(rows, at) {
+      any group in groups { group.first == at }
     }
   }
+
+  require blocks.size == groups.size and every at, group in groups {
+    blocks[at].kind == group.kind
+      and blocks[at].start == rows[group.first].line.start
+      and blocks[at].end == rows[group.last].line.end
+  }
+
+  claim shows_sections(text, blocks)
+
+  prove every others: List<Row> {
+    if are_rows(text, others) { rows == others }
+  } by {
+    rows_are_unique(text, rows, others)
+  }
+
+  prove every i in 0..rows.size {
+    every j in i + 1..rows.size { rows[i].line.end < rows[j].line.start }
+  }
+
+  prove every i in 0..groups.size {
+    every j in i + 1..groups.size { groups[i].last < groups[j].first }
+  }
+
+  prove every block in blocks { has_no_start(rows, block.start + 1, block.end) }
+  prove every at in 1..blocks.size {
+    blocks[at].kind is :heading or has_no_start(rows, blocks[at - 1].end, blocks[at].start + 1)
+  }
+}
+
+// A text has just one list of rows, so what holds of those that the parser found holds of any.
+proof fn rows_are_unique(text: [u8], rows: [Row], others: [Row]) {
+  require are_rows(text, rows) and are_rows(text, others)
+  claim rows == others
+
+  prove every found: List<Line>, other: List<Line> {
+    if are_lines(text, found) and are_lines(text, other) { found == other }
+  } by {
+    lines_are_unique(text, found, other)
+  }
+}
+
+proof fn lines_are_unique(text: [u8], found: [Line], other: [Line]) {
+  require are_lines(text, found) and are_lines(text, other)
+  claim found == other
+
+  lines_agree(text, found, other, min(found.size, other.size))
+}
+
+proof fn lines_agree(text: [u8], found: [Line], other: [Line], count: Int) {
+  require are_lines(text, found) and are_lines(text, other)
+  require 0 <= count <= min(found.size, other.size)
+  claim every at in 0..count { found[at] == other[at] }
+
+  if count > 0 { lines_agree(text, found, other, count - 1) }
 }

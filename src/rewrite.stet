@@ -24,13 +24,13 @@ pub spec fn is_cut_whole(manuals: [Document], file: [u8]) -> Bool {
   }
 }
 
-// Says whether the file holds such blocks, and they have no heading but on their first line.
+// Says whether the file holds such blocks, and no section starts below their first line.
 pub spec fn is_cut_from_section(manuals: [Document], file: [u8]) -> Bool {
   any manual in manuals {
     any start: Size, end: Size {
       start <= end <= manual.text.size
         and markup.is_whole_span(manual.text, start, end)
-        and markup.has_no_heading(manual.text, start + 1, end)
+        and markup.starts_no_section(manual.text, start + 1, end)
         and holds(file, manual.text.bytes[start..end])
     }
   }

@@ -1,6 +1,5 @@
 import ./corpus { Document }
 import ./extraction
-import ./fragments
 import ./outlines
 import ./samples { is_heading, manuals }
 
@@ -49,18 +48,18 @@ test "sections are shared as if each were a manual of its own" (seed: u64, extra
 
 test "so are many that would be shared otherwise without the option" {
   set_time_limit(120s)
-  are_different = List.filled_by(1000, seed => expect_same_as_model(drawn_manuals(u64(seed)), 1))
+  are_different = List.filled_by(1700, seed => expect_same_as_model(drawn_manuals(u64(seed)), 1))
   expect are_different.count(is_different => is_different) > 150
 }
 
 // This one doesn't rely on the parser: the drawn blocks are known by how they were written.
-test "a section that two manuals have is one fragment, whatever its blocks hold" (seed: u64) {
-  for drawn in outlines.draw(seed) {
+test "manuals of one section are shared as they are without the option" (seed: u64) {
+  documents = outlines.draw(seed).map(drawn => {
     blocks = drawn.blocks.map(((start, end)) => drawn.text[start..end])
-    section = "# Care of the machine room and the pit"
-      + blocks.filter(block => not is_heading(block)).map(block => "\n\n{block}").join("")
-    documents = manuals([section, section])
-    expect fragments_of(documents, 1, by_section: true).map(texts => texts[0])
-      == [fragments.file_of(section)]
-  }
+    below = blocks.filter(block => not is_heading(block)).map(block => "\n\n{block}")
+    Document { name: "", text: "# Care" + below.join("") }
+  })
+
+  expect fragments_of(documents, 1, by_section: true)
+    == fragments_of(documents, 1, by_section: false)
 }

@@ -39,7 +39,7 @@ pub fn update(before: Library, edit source: Corpus, min_saving: Int, by_section:
   widened = draft.reuse_fragments(source, before.files)
 
   // This has to come after the old fragments are used, since they may cover several sections.
-  if by_section { sections.divide(edit source, edit draft.is_taken) }
+  if by_section { sections.divide(edit source) }
   added_fragments = draft.make_fragments(source, min_saving)
   var manuals = List<Document>(), uses = List<List<Use>>()
   for at, whole in source.manuals {
@@ -147,9 +147,7 @@ fn Draft.make_fragments(edit self, source: Corpus, min_saving: Int) -> Set<Text>
   proved require are_whole(source.manuals, @added)
   claim are_whole(source.manuals, @added)
   claim every name, file in old @files { @files.get(name) == file }
-  claim if sections.is_divided(source, old @is_taken) {
-    adds_by_section(old @files, @files, source.manuals)
-  }
+  claim if sections.is_divided(source) { adds_by_section(old @files, @files, source.manuals) }
 
   last_number = rewrite.highest_number(@files.keys())
   shared = extraction.share(source, @is_taken, min_saving, last_number)

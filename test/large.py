@@ -13,6 +13,7 @@ rng = random.Random(1)
 WORDS = ["".join(rng.choices("aeioubcdfglmnprst", k=rng.randint(2, 9))) for _ in range(4000)]
 WEIGHTS = list(itertools.accumulate(1 / rank for rank in range(1, len(WORDS) + 1)))
 VALUE = re.compile(r"\{\{(\w+):.*?\}\}")
+TITLED = "::: warning\n### Danger\n"
 
 MARK = re.compile(r"\{\{(\w+).*?\}\}")
 
@@ -84,7 +85,7 @@ def check(name, manuals, largest_share, *options, timeout=300):
 
 def check_sections(fragments):
     assert any(text.startswith("#") for text in fragments)
-    assert not any("\n#" in text for text in fragments), "a fragment runs over a heading"
+    assert not any("\n#" in text.replace(TITLED, "") for text in fragments), "a fragment runs over a section"
 
 
 def fragments_in(library):
@@ -166,4 +167,5 @@ check_update("identical-added", [whole.replace("@", f"EX-{at}") for at in range(
 check_update("one-step-added", ["- Check that the landing door on this floor locks.\n" * 3000] * 3, 1, 0.03)
 check("by-section", copied, 0.3, "--by-section")
 check_update("added-by-section", copied, 10, 0.3, "--by-section")
+check("titled-by-section", [text.replace("::: warning\n", TITLED) for text in copied], 0.2, "--by-section")
 check_own_values("own-values", 60, 30_000_000)
