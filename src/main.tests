@@ -214,6 +214,12 @@ test "a copy whose values aren't marked is a near match" with scenarios {
   expect_summary(first, second, no_fragments, "177 bytes before, 177 after", "2 groups")
 }
 
+test "Korean and Hindi are compared by whole words" with scenarios {
+  first = "작업 전에 컨트롤러를 끄십시오.\n\nपहले नियंत्रक बंद करें।\n\nब्रेक को कसें\n"
+  second = "작업 전에 전원을 끄십시오.\n\nपहले पंखा बंद करें।\n\nब्रेक की कसो\n"
+  expect_summary(first, second, no_fragments, "271 bytes before, 271 after", "2 groups")
+}
+
 test "a fragment that's saved with a byte-order mark expands as it did before" with scenarios {
   with_tool(() => {
     expect run_command("extract in out").exit_code == 0

@@ -29,6 +29,9 @@ test are_near {
   "请先切断电源", "请先接断电源"                     => true
   "Schließen Sie die große Tür", "SCHLIESSEN SIE DIE GROSSE TÜR" => true
   "Tür öffnen", "Tu\u{308}r o\u{308}ffnen"           => true
+  "작업 전에 컨트롤러를 끄십시오.", "작업 전에 전원을 끄십시오." => true
+  "पहले नियंत्रक बंद करें।", "पहले पंखा बंद करें।"              => true
+  "ब्रेक को कसें", "ब्रेक की कसो"                          => false
   "---", "***"                                       => false
 }
 
