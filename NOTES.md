@@ -44,6 +44,8 @@ None.
 - near-matches.txt shows a value by its name, even where its text made the match.
 - An accent is the same whether it's typed with its letter or after it, when near matches are
   sought. `ß` matches `SS`, but Turkish `ı` doesn't match `I`.
+- A Chinese character is a word by itself even in Korean text. A mark that isn't on a letter doesn't
+  count, and nor does one that can't be composed with its Chinese or Japanese letter.
 - A marked value ends at the first `}}` on its line, and can't hold `{{`. One that's left open, or
   `{{name}}` in a manual, is an error, even in a listing. Other braces are ordinary text.
 - A box or a listing that's never closed is an error, and so is a `:::` that closes nothing.

@@ -74,19 +74,32 @@ fn number_words(edit ids: Map<(Text, Int), Size>, text: Str) -> Words {
   own
 }
 
-// Chinese and Japanese have no spaces, so each wide letter counts as a word.
+// `wide` is a letter or a digit that's a word by itself, and `letter` includes a mark on one.
+type CharKind = letter | digit | wide | other
+
 fn words_of(text: Str) -> List<Text> {
-  var words = List<Text>(), is_in_word = false
+  var words = List<Text>(), previous = CharKind.other
   for c in unicode.name_key(text).chars {
-    is_word_part = unicode.is_letter(c) or unicode.is_digit(c)
-    is_wide = unicode.char_width(c) == 2
-    if is_word_part {
-      if is_wide or not is_in_word { words.push("") }
+    kind = kind_of(c, previous)
+    if kind is not :other {
+      if kind is :wide or previous is :wide | :other { words.push("") }
       words[words.size - 1].push_char(c)
     }
 
-    is_in_word = is_word_part and not is_wide
+    previous = kind
   }
 
   words
+}
+
+// Chinese and Japanese have no spaces, so each wide letter counts as a word. Korean has them.
+fn kind_of(c: Char, previous: CharKind) -> CharKind {
+  is_letter = unicode.is_letter(c)
+  if not is_letter and not unicode.is_digit(c) {
+    is_mark = unicode.category(c) is :nonspacing_mark | :spacing_mark | :enclosing_mark
+    return if is_mark and previous is :letter { :letter } else { :other }
+  }
+
+  if unicode.char_width(c) == 2 and unicode.script(c) is not :hangul { return :wide }
+  if is_letter { :letter } else { :digit }
 }
