@@ -597,6 +597,13 @@ test "one byte takes the singular too" with scenarios {
   })
 }
 
+test "so it does in extract" with scenarios {
+  with_files([("in/a.md", "\n")], () => {
+    expect run_command("extract in out")
+      == summary(1, "0, with 0 references", "1 byte before, 1 after")
+  })
+}
+
 test "update refuses a new manual that has an old one's name" with scenarios {
   with_files([("lib/fragments/cool.md", cool), ("new/ex-200.md", cool)], () => {
     write_file("lib/manuals/ex-200.md", "@fragment cool\n")
