@@ -17,7 +17,7 @@ pub fn summary(source: Corpus, extracted: Extraction, groups: [near.Group]) -> T
   """
     Manuals:       {source.manuals.size.with_commas()}
     Fragments:     {extracted.shared.size.with_commas()}, with {references.with_commas()} references
-    Size:          {before.with_commas()} bytes before, {after.with_commas()} after
+    Size:          {before.with_noun("byte")} before, {after.with_commas()} after
     Near matches:  {groups.size.with_noun("group", "groups")}
     """
 }
