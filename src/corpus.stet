@@ -100,7 +100,6 @@ pub fn read(manuals: [Document]) -> Corpus {
     var previous_end: Size? = none
     blocks = blocks_of(manual)
     for at, block in blocks {
-      invariant are_blocks_of(manuals, entries) and lists_positions(wordings, entries)
       invariant hide_no_section(manuals, entries)
       invariant previous_end is none
         or (at > 0

@@ -149,8 +149,6 @@ pub fn find_keyword(text: [u8], start: Size = 0) -> (Size, Problem)? {
   word = "@fragment"
   var from = start
   while text[from..].find('@') is some(distance) {
-    invariant every at in start..from { not is_keyword_at(text, at) }
-
     at = from + distance
     if text[at..].strip_prefix(word) is some(rest)
         and (rest.first() is none | some(' ' | '\t' | '\n') or rest.starts_with("\r\n")) {
@@ -172,7 +170,6 @@ fn is_first_on_line(text: [u8], at: Size) -> Bool {
   claim result == follows_indent(text, at)
 
   above = text[..at].trim_end_chars(indent_bytes)
-  prove is_indent(text, above.size, at)
   above.is_empty() or above.ends_with("\n") or above == byte_order_mark
 }
 

@@ -129,6 +129,8 @@ fn group_rows(rows: [Row]) -> List<Group> {
   for at, row in rows {
     invariant divides(groups, rows, at)
     invariant every group in groups { may_begin(rows, group.first) }
+
+    // A heading only joins the group above it if an item reaches it, and then it starts no section.
     invariant every done in 0..at {
       if starts_section(rows, done) {
         any group in groups { group.first == done }

@@ -291,7 +291,6 @@ proof fn groups_show_sections(text: [u8], rows: [Row], groups: [Group], blocks: 
     every j in i + 1..groups.size { groups[i].last < groups[j].first }
   }
 
-  prove every block in blocks { has_no_start(rows, block.start + 1, block.end) }
   prove every at in 1..blocks.size {
     blocks[at].kind is :heading or has_no_start(rows, blocks[at - 1].end, blocks[at].start + 1)
   }

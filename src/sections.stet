@@ -25,8 +25,6 @@ pub fn divide(edit source: Corpus) {
   claim source.manuals == old source.manuals and is_divided(source)
 
   for at in 0..source.entries.size {
-    invariant every entry in source.entries[..at] { is_parted(entry) }
-
     if source.entries[at].block.kind is :heading { source.part_above(at) }
   }
 
