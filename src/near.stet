@@ -21,8 +21,7 @@ pub fn find_groups(source: Corpus, similarity: Percent) -> List<Group> {
     var variants = List<Variant>(), waiting = Deque<Size>(), waiting_for_text = Deque<Size>()
     waiting.push_back(first)
 
-    // The report shows values by their names, so a link by those is the plainer one, and goes
-    // first.
+    // Links by name go first, since the report shows values by their names.
     loop {
       is_by_name = not waiting.is_empty()
       near = waiting.pop_front() else waiting_for_text.pop_front() else break
