@@ -55,12 +55,12 @@ def copied_manuals(count, sections):
 
 def expanded(manual, fragments):
     def fill(reference):
-        text, seen = fragments[reference[1]], collections.Counter()
+        values, seen = {}, collections.Counter()
         for value in VALUE.finditer(reference[2]):
             seen[value[1]] += 1
             label = value[1] + (f"#{seen[value[1]]}" if seen[value[1]] > 1 else "")
-            text = text.replace("{{" + label + "}}", value[0])
-        return text
+            values["{{" + label + "}}"] = value[0]
+        return MARK.sub(lambda mark: values.get(mark[0], mark[0]), fragments[reference[1]])
 
     return re.sub(r"(?m)^@fragment (\d+)(.*)$", fill, manual)
 
