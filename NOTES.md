@@ -4,23 +4,22 @@
 None.
 
 ## Rules that must always hold
-1. Expanding the references gives me back every manual, byte for byte.
-2. A fragment never begins or ends partway through a warning box, or a list item with any marker.
-3. Passages that differ outside their marked values are never merged.
-4. No text goes into two fragments, and each new fragment saves the most text of those still
-   possible.
+1. Expanding the references gives me back every manual, byte for byte. After an update, that means
+   just what the old library expanded to, plus each added manual.
+2. No new fragment or reference begins or ends partway through a warning box, or a list item with
+   any marker, however the library was edited.
+3. Passages that differ outside their marked values are never merged. So no new reference stands for
+   different wording, however the library was edited.
+4. No place in a manual goes into two fragments, though the same wording may. Each new fragment
+   saves the most text of those still possible.
 5. A block that's worded almost like another is always listed for the editor.
 6. My files are never changed, and the output appears whole or not at all.
 7. `expand` never writes a manual that still has a reference, an unfilled parameter, or an open box
    or listing. No line of it begins with `@fragment`, in any capitals, after any indent.
-8. An updated library expands to exactly what the old one did, plus each added manual, byte for
-   byte.
-9. In an update, every old fragment keeps its name and its wording, and every old reference stays in
+8. In an update, every old fragment keeps its name and its wording, and every old reference stays in
    its place and names the same fragment.
-10. No reference that an update adds begins or ends partway through a list item or a box, or stands
-    for different wording, however the library was edited.
-11. With `--by-section`, no new fragment runs from one section into the next. A heading inside a box
-    or a list item starts no section.
+9. With `--by-section`, no new fragment runs from one section into the next. A heading inside a box
+   or a list item starts no section.
 
 ## Other rules
 - A saving is the bytes of the copies, less those of the fragment and the references. Passages are
@@ -39,20 +38,16 @@ None.
   copy.
 - Near matches are between single blocks, whether or not those went into fragments. They're grouped
   by chains of likeness, and their line numbers are those of the original manuals.
-- Two blocks are both read by their values' names, or both by their texts, and never one each way. A
-  value's text joins what touches it, so `M{{size:8}}x20` is the one word `M8x20`.
-- near-matches.txt shows a value by its name, even where its text made the match.
+- When a value is read as its text, it joins what touches it, so `M{{size:8}}x20` is the one word
+  `M8x20`. near-matches.txt shows a value by its name, even where its text made the match.
 - An accent is the same whether it's typed with its letter or after it, when near matches are
   sought. `ß` matches `SS`, but Turkish `ı` doesn't match `I`.
 - A Chinese character is a word by itself even in Korean text. A mark that isn't on a letter doesn't
   count, and nor does one that can't be composed with its Chinese or Japanese letter.
 - A marked value ends at the first `}}` on its line, and can't hold `{{`. One that's left open, or
   `{{name}}` in a manual, is an error, even in a listing. Other braces are ordinary text.
-- A box or a listing that's never closed is an error, and so is a `:::` that closes nothing.
 - A marker needs a space, a tab or the end of the line after it. So a wrapped line that begins with
   `A. Smith` starts a list item, as one that begins with `1. ` does.
-- `@fragment` as a word is a mistake whatever comes before it, as in `help@fragment now`. So is a
-  wrapped line that happens to begin with `@fragments` or `@fragment.example`.
 - A fragment's boxes and listings are checked with its values filled in. A fragment that no manual
   uses isn't checked. A mistake in one is reported with the first reference that meets it.
 - If a fragment and a manual are each sound but clash, as a listing does inside another, the mistake
@@ -63,19 +58,18 @@ None.
 - `expand` refuses a reference with a missing or an unused value. A fragment may be renamed with
   letters, digits, `_` and `-`. Its file's byte-order mark and last line ending aren't part of the
   passage.
-- A reference that begins its line in a box or a listing is expanded there, and `update` keeps it.
+- A reference that begins its line in a box or a listing is expanded there.
 - In `update`, a block isn't free if a reference supplies even one of its lines. No new reference
   reaches across an old one, even one that stands for nothing or for blank lines.
 - Old fragments are ranked by the bytes of their files before any widening. Names are in byte order,
   there and in fragments.txt, so `10000` comes before `9999`.
-- `update` keeps a fragment that no reference could expand, and gives it no uses. Such a one has a
-  space in its name, say, or is in a subfolder, or has `{{torque#2}}` and no `{{torque}}`.
-- Widening changes only the marks in a fragment's file. A new reference to a fragment that isn't
-  widened follows its labels, even if an editor has put `{{torque#2}}` above `{{torque}}`.
+- `update` finds no uses for a fragment that no reference could expand. Such a one has a space in
+  its name, say, or is in a subfolder, or has `{{torque#2}}` and no `{{torque}}`.
+- A new reference to a fragment that isn't widened follows its labels, even if an editor has put
+  `{{torque#2}}` above `{{torque}}`.
 - In fragments.txt, an old fragment's blocks are those of its passage, read by itself. One whose
   file and references are larger than its copies "costs" the difference.
-- A second `--add` is refused even if it names the same folder. If `--min-saving` or `--similarity`
-  is repeated, the last one counts.
+- If `--min-saving` or `--similarity` is repeated, the last one counts.
 - `update` looks for mistakes in LIBRARY first, then for a name that's taken, and then for mistakes
   in the markup of MANUALS. Names are compared exactly, with their folders.
 - `update` copies only manuals and fragments. Like `expand`, it gives no warning of other files that
