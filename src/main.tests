@@ -27,6 +27,29 @@ fn with_tool(scene: fn()) {
   ])
 }
 
+// Returns the result of a run that prints this summary. Only an update says what's `added`.
+fn summary(
+  manuals: Int,
+  size: Str,
+  fragments: Str = "0, with 0 references",
+  near_matches: Str = "0 groups",
+  added: Str? = none,
+  widened: Str = "0 fragments",
+) -> CommandResult {
+  var stdout = """
+    Manuals:       {manuals}
+    Fragments:     {fragments}
+    Size:          {size}
+    Near matches:  {near_matches}
+
+    """
+  if added is some(counts) {
+    stdout.add("Added:         {counts}\nWidened:       {widened}\n")
+  }
+
+  CommandResult { stdout }
+}
+
 fn refused(exit_code: u8, message: Str) -> CommandResult {
   CommandResult { exit_code, stderr: "passages: {message}\n" }
 }
@@ -57,13 +80,12 @@ test "extract writes fragments and references, and expand undoes it" with scenar
 
 test "extract reports its fragments and the near matches" with scenarios {
   with_tool(() => {
-    expect run_command("extract in out").stdout == """
-      Manuals:       2
-      Fragments:     1, with 2 references
-      Size:          345 bytes before, 288 after
-      Near matches:  1 group
-
-      """
+    expect run_command("extract in out") == summary(
+      manuals: 2,
+      size: "345 bytes before, 288 after",
+      fragments: "1, with 2 references",
+      near_matches: "1 group",
+    )
     expect read_file("out/fragments.txt") == """
       Fragment 0001: 2 blocks, saves 57 bytes
         ex-200.md:3-7  @fragment 0001 \{\{model:EX-200}}
@@ -143,28 +165,22 @@ test "a table of values isn't shared if that would make it longer" with scenario
   })
 }
 
-fn expect_summary(first: Str, second: Str, fragments: Str, size: Str, near_matches: Str) {
-  scenarios.run(main, autostart: false, () => {
-    write_file("in/a.md", first)
-    write_file("in/b.md", second)
-    stdout = """
-      Manuals:       2
-      Fragments:     {fragments}
-      Size:          {size}
-      Near matches:  {near_matches}
-
-      """
-    expect run_command("extract in out") == CommandResult { stdout }
+fn expect_pair_extracted(first: Str, second: Str, expected: CommandResult) {
+  with_files([("in/a.md", first), ("in/b.md", second)], () => {
+    expect run_command("extract in out") == expected
   })
 }
 
-const no_fragments = "0, with 0 references"
 const cooling = "Then wait for the brake to cool before you touch the drum or the linings.\n"
 
 test "a lettered step keeps its second paragraph" with scenarios {
   first = "a) Open the main switch.\n\n   {cooling}"
   second = "a) Pull out the fuse.\n\n   {cooling}"
-  expect_summary(first, second, no_fragments, "203 bytes before, 203 after", "1 group")
+  expect_pair_extracted(
+    first,
+    second,
+    summary(manuals: 2, size: "203 bytes before, 203 after", near_matches: "1 group"),
+  )
 }
 
 fn four_steps(verbs: [Str; 4]) -> Text {
@@ -191,33 +207,53 @@ fn four_steps(verbs: [Str; 4]) -> Text {
 test "so do steps with the other markers" with scenarios {
   first = four_steps(["Open", "Test", "Warn", "Sign"])
   second = four_steps(["Lock", "Check", "Tell", "Finish"])
-  expect_summary(first, second, no_fragments, "625 bytes before, 625 after", "4 groups")
+  expect_pair_extracted(
+    first,
+    second,
+    summary(manuals: 2, size: "625 bytes before, 625 after", near_matches: "4 groups"),
+  )
 }
 
 test "a whole lettered step is shared without the one above it" with scenarios {
   first = "a) Open the main switch.\nb) {cooling}"
   second = "a) Pull out the fuse.\nb) {cooling}"
-  expect_summary(first, second, "1, with 2 references", "201 bytes before, 154 after", "0 groups")
+  expect_pair_extracted(
+    first,
+    second,
+    summary(manuals: 2, size: "201 bytes before, 154 after", fragments: "1, with 2 references"),
+  )
 }
 
 test "a decimal number is no marker, and an e-mail address is no reference" with scenarios {
   speed = "2.1 m/s is its top speed, so write to help@fragment.example if it runs faster.\n"
   first = "The small car is slow.\n{speed}"
   second = "Never overload a freight lift.\n{speed}"
-  expect_summary(first, second, no_fragments, "212 bytes before, 212 after", "1 group")
+  expect_pair_extracted(
+    first,
+    second,
+    summary(manuals: 2, size: "212 bytes before, 212 after", near_matches: "1 group"),
+  )
 }
 
 test "a copy whose values aren't marked is a near match" with scenarios {
   first = "2. Tighten the bolts to \{\{torque:45 Nm}}.\n\n"
     + "On the \{\{model:EX-200}}, set the air gap to \{\{gap:0.3 mm}}.\n"
   second = "2. Tighten the bolts to 60 Nm.\n\nOn the EX-200, set the air gap to 0.3 mm.\n"
-  expect_summary(first, second, no_fragments, "177 bytes before, 177 after", "2 groups")
+  expect_pair_extracted(
+    first,
+    second,
+    summary(manuals: 2, size: "177 bytes before, 177 after", near_matches: "2 groups"),
+  )
 }
 
 test "Korean and Hindi are compared by whole words" with scenarios {
   first = "작업 전에 컨트롤러를 끄십시오.\n\nपहले नियंत्रक बंद करें।\n\nब्रेक को कसें\n"
   second = "작업 전에 전원을 끄십시오.\n\nपहले पंखा बंद करें।\n\nब्रेक की कसो\n"
-  expect_summary(first, second, no_fragments, "271 bytes before, 271 after", "2 groups")
+  expect_pair_extracted(
+    first,
+    second,
+    summary(manuals: 2, size: "271 bytes before, 271 after", near_matches: "2 groups"),
+  )
 }
 
 test "a fragment that's saved with a byte-order mark expands as it did before" with scenarios {
@@ -355,20 +391,6 @@ fn with_files(files: [(Str, Str)], scene: fn()) {
   })
 }
 
-// Returns the result of an update that prints these six lines.
-fn printing(lines: [Str; 6]) -> CommandResult {
-  stdout = """
-    Manuals:       {lines[0]}
-    Fragments:     {lines[1]}
-    Size:          {lines[2]}
-    Near matches:  {lines[3]}
-    Added:         {lines[4]}
-    Widened:       {lines[5]}
-
-    """
-  CommandResult { stdout }
-}
-
 const locking = """
   ::: warning
   Isolate the \{\{model}} and lock the main switch before you touch its brake.
@@ -389,14 +411,12 @@ test "a new manual uses a fragment that was renamed" with scenarios {
       ("new/c.md", "# Dumbwaiter\n\n{locking_for("EX-50")}\nOpen the cabinet.\n"),
     ],
     () => {
-      expect run_command("update lib out --add new") == printing([
-        "3",
-        "1, with 3 references",
-        "361 bytes before, 281 after",
-        "0 groups",
-        "1 manual, 0 fragments, 1 reference",
-        "0 fragments",
-      ])
+      expect run_command("update lib out --add new") == summary(
+        manuals: 3,
+        size: "361 bytes before, 281 after",
+        fragments: "1, with 3 references",
+        added: "1 manual, 0 fragments, 1 reference",
+      )
       expect read_file("out/manuals/c.md")
         == "# Dumbwaiter\n\n@fragment brake-warning \{\{model:EX-50}}\n\nOpen the cabinet.\n"
     },
@@ -422,14 +442,13 @@ test "a fragment is widened for a new model, and a second update changes nothing
     ],
     () => {
       (references, size) = ("1, with 3 references", "525 bytes before, 350 after")
-      expect run_command("update lib out --add new") == printing([
-        "3",
-        references,
-        size,
-        "0 groups",
-        "1 manual, 0 fragments, 1 reference",
-        "1 fragment",
-      ])
+      expect run_command("update lib out --add new") == summary(
+        manuals: 3,
+        size: size,
+        fragments: references,
+        added: "1 manual, 0 fragments, 1 reference",
+        widened: "1 fragment",
+      )
       expect read_file("out/fragments/0001.md") == bolting("gap", "torque", "torque#2")
       expect read_file("out/fragments.txt") == """
         Fragment 0001: 3 blocks, saves 175 bytes, widened
@@ -438,14 +457,12 @@ test "a fragment is widened for a new model, and a second update changes nothing
           c.md:1-3  @fragment 0001 \{\{gap:0.4 mm}} \{\{torque:70 Nm}} \{\{torque:20 Nm}}
 
         """
-      expect run_command("update out again") == printing([
-        "3",
-        references,
-        size,
-        "0 groups",
-        "0 manuals, 0 fragments, 0 references",
-        "0 fragments",
-      ])
+      expect run_command("update out again") == summary(
+        manuals: 3,
+        size: size,
+        fragments: references,
+        added: "0 manuals, 0 fragments, 0 references",
+      )
       for name in ["fragments/0001.md", "manuals/a.md", "manuals/b.md", "manuals/c.md"] {
         expect read_file("again/{name}") == read_file("out/{name}")
       }
@@ -462,14 +479,12 @@ test "update shares what editors wrote, and keeps an unused fragment" with scena
       ("lib/manuals/b.md", "{notice}\n{locking_for("EX-900")}"),
     ],
     () => {
-      expect run_command("update lib out") == printing([
-        "2",
-        "3, with 4 references",
-        "352 bytes before, 297 after",
-        "0 groups",
-        "0 manuals, 1 fragment, 3 references",
-        "0 fragments",
-      ])
+      expect run_command("update lib out") == summary(
+        manuals: 2,
+        size: "352 bytes before, 297 after",
+        fragments: "3, with 4 references",
+        added: "0 manuals, 1 fragment, 3 references",
+      )
       expect read_file("out/fragments.txt") == """
         Fragment 0002: 1 block, saves 41 bytes
           a.md:1-3  @fragment 0002 \{\{model:EX-200}}
@@ -497,14 +512,12 @@ test "the largest old fragment goes first, whatever --min-saving is" with scenar
       ("new/c.md", "{locking_for("EX-50")}\n{measure}\n{notice}"),
     ],
     () => {
-      expect run_command("update lib out --add new --min-saving 500") == printing([
-        "3",
-        "2, with 3 references",
-        "569 bytes before, 493 after",
-        "0 groups",
-        "1 manual, 0 fragments, 1 reference",
-        "0 fragments",
-      ])
+      expect run_command("update lib out --add new --min-saving 500") == summary(
+        manuals: 3,
+        size: "569 bytes before, 493 after",
+        fragments: "2, with 3 references",
+        added: "1 manual, 0 fragments, 1 reference",
+      )
       expect read_file("out/manuals/c.md") == "@fragment 0002 \{\{model:EX-50}}\n\n{notice}"
     },
   )
@@ -515,14 +528,13 @@ test "update shares neither the inside of a box nor other wording" with scenario
   with_files([("lib/fragments/cool.md", cool), ("lib/manuals/a.md", "@fragment cool\n")], () => {
     write_file("new/b.md", boxed)
     write_file("new/c.md", reworded)
-    expect run_command("update lib out --add new") == printing([
-      "3",
-      "1, with 1 reference",
-      "221 bytes before, 236 after",
-      "1 group",
-      "2 manuals, 0 fragments, 0 references",
-      "0 fragments",
-    ])
+    expect run_command("update lib out --add new") == summary(
+      manuals: 3,
+      size: "221 bytes before, 236 after",
+      fragments: "1, with 1 reference",
+      near_matches: "1 group",
+      added: "2 manuals, 0 fragments, 0 references",
+    )
     expect read_file("out/manuals/b.md") == boxed and read_file("out/manuals/c.md") == reworded
   })
 }
@@ -569,14 +581,13 @@ test "update lists a plain copy of any one use of a fragment" with scenarios {
       ("new/c.md", "Use light chain grease only.\n"),
     ],
     () => {
-      expect run_command("update lib out --add new") == printing([
-        "3",
-        "1, with 2 references",
-        "95 bytes before, 123 after",
-        "1 group",
-        "1 manual, 0 fragments, 0 references",
-        "0 fragments",
-      ])
+      expect run_command("update lib out --add new") == summary(
+        manuals: 3,
+        size: "95 bytes before, 123 after",
+        fragments: "1, with 2 references",
+        near_matches: "1 group",
+        added: "1 manual, 0 fragments, 0 references",
+      )
       expect read_file("out/near-matches.txt") == """
         Near match 1
           Wording 1 (paragraph, 2 copies)
@@ -599,8 +610,7 @@ test "one byte takes the singular too" with scenarios {
 
 test "so it does in extract" with scenarios {
   with_files([("in/a.md", "\n")], () => {
-    expect run_command("extract in out")
-      == summary(1, "0, with 0 references", "1 byte before, 1 after")
+    expect run_command("extract in out") == summary(manuals: 1, size: "1 byte before, 1 after")
   })
 }
 
@@ -734,39 +744,27 @@ const doors =
 const ropes = "### Ropes\n\nLook along every rope for broken wires, rust or a change of diameter.\n"
 const pit = "## Pit\n\nSweep the floor and take away any oil that has dripped there.\n"
 
-// Returns the result of an extract that finds no near matches.
-fn summary(manuals: Int, fragments: Str, size: Str) -> CommandResult {
-  stdout = """
-    Manuals:       {manuals}
-    Fragments:     {fragments}
-    Size:          {size}
-    Near matches:  0 groups
-
-    """
-  CommandResult { stdout }
-}
-
 const lift = "# Passenger lift\n\n{brake("EX-200")}\n{doors}"
 const hoist = "# Freight hoist\n\n{brake("EX-900")}\n{doors}"
 
 test "--by-section shares a passage in pieces that part above each heading" with scenarios {
   with_files([("in/a.md", lift), ("in/b.md", hoist)], () => {
     expect run_command("extract in out --by-section")
-      == summary(2, "2, with 4 references", "581 bytes before, 396 after")
+      == summary(manuals: 2, size: "581 bytes before, 396 after", fragments: "2, with 4 references")
     expect read_file("out/manuals/a.md")
       == "# Passenger lift\n\n@fragment 0001 \{\{model:EX-200}}\n\n@fragment 0002\n"
     expect read_file("out/fragments/0002.md") == doors
     expect run_command("expand out back") == CommandResult { stdout: "Expanded 2 manuals.\n" }
     expect read_file("back/a.md") == lift and read_file("back/b.md") == hoist
     expect run_command("extract in plain")
-      == summary(2, "1, with 2 references", "581 bytes before, 365 after")
+      == summary(manuals: 2, size: "581 bytes before, 365 after", fragments: "1, with 2 references")
   })
 }
 
 test "each piece has to save enough by itself" with scenarios {
   with_files([("in/a.md", lift), ("in/b.md", hoist)], () => {
     expect run_command("extract in out --by-section --min-saving 60")
-      == summary(2, "1, with 2 references", "581 bytes before, 451 after")
+      == summary(manuals: 2, size: "581 bytes before, 451 after", fragments: "1, with 2 references")
   })
 }
 
@@ -775,7 +773,7 @@ test "all the copies of a section count together, whatever is around them" with 
     write_file("in/a.md", "{brake("EX-200")}\n{doors}\n{ropes}")
     write_file("in/b.md", "{brake("EX-900")}\n{doors}\n{ropes}")
     expect run_command("extract in out --by-section")
-      == summary(3, "3, with 8 references", "978 bytes before, 521 after")
+      == summary(manuals: 3, size: "978 bytes before, 521 after", fragments: "3, with 8 references")
   })
 }
 
@@ -792,7 +790,7 @@ test "the top of a manual is a section, and so is each of two headings in a row"
     """
   with_files([("in/a.md", text), ("in/b.md", text)], () => {
     expect run_command("extract in out --by-section")
-      == summary(2, "2, with 4 references", "392 bytes before, 264 after")
+      == summary(manuals: 2, size: "392 bytes before, 264 after", fragments: "2, with 4 references")
     expect read_file("out/manuals/a.md") == "@fragment 0002\n\n# Care\n@fragment 0001\n"
   })
 }
@@ -826,7 +824,7 @@ test "a warning that has a title goes into its section's fragment" with scenario
   text = "{section}\n{doors.trim_prefix("#")}"
   with_files([("in/a.md", text), ("in/b.md", text)], () => {
     expect run_command("extract in out --by-section")
-      == summary(2, "2, with 4 references", "518 bytes before, 320 after")
+      == summary(manuals: 2, size: "518 bytes before, 320 after", fragments: "2, with 4 references")
     expect read_file("out/fragments/0001.md") == section
   })
 }
@@ -865,14 +863,13 @@ test "update --by-section parts new fragments, and still widens an old one" with
       ("new/d.md", "{ropes}\n{pit}"),
     ],
     () => {
-      expect run_command("update lib out --add new --by-section") == printing([
-        "4",
-        "3, with 7 references",
-        "1,140 bytes before, 592 after",
-        "0 groups",
-        "2 manuals, 2 fragments, 5 references",
-        "1 fragment",
-      ])
+      expect run_command("update lib out --add new --by-section") == summary(
+        manuals: 4,
+        size: "1,140 bytes before, 592 after",
+        fragments: "3, with 7 references",
+        added: "2 manuals, 2 fragments, 5 references",
+        widened: "1 fragment",
+      )
       expect read_file("out/manuals/c.md")
         == "@fragment 0001 \{\{model:EX-50}}\n\n@fragment 0002\n\n@fragment 0003\n"
       expect run_command("update lib plain --add new").exit_code == 0
