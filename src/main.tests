@@ -19,12 +19,18 @@ const small = """
 
 const large = small.replace("EX-200", "EX-900").replace("the result", "the gap")
 
-fn with_tool(scene: fn()) {
-  scenarios.run(main, autostart: false, scene, files: [
-    ("in/ex-200.md", small),
-    ("in/heavy/EX 900.TXT", large),
-    ("in/.git/notes.md", ":::"),
-  ])
+// A file's path and its text.
+type File = (Text, Text)
+
+const two_manuals: List<File> = [
+  ("in/ex-200.md", small),
+  ("in/heavy/EX 900.TXT", large),
+  ("in/.git/notes.md", ":::"),
+]
+
+// Runs the scene on a machine that has the tool and these files.
+fn with_files(files: [File], scene: fn()) {
+  scenarios.run(main, autostart: false, scene, files: files.map(file => (file.0[..], file.1.bytes)))
 }
 
 // Returns the result of a run that prints this summary. Only an update says what's `added`.
@@ -55,7 +61,7 @@ fn refused(exit_code: u8, message: Str) -> CommandResult {
 }
 
 test "extract writes fragments and references, and expand undoes it" with scenarios {
-  with_tool(() => {
+  with_files(two_manuals, () => {
     expect run_command("extract in out").exit_code == 0
     expect read_file("out/fragments/0001.md") == """
       ::: warning
@@ -79,7 +85,7 @@ test "extract writes fragments and references, and expand undoes it" with scenar
 }
 
 test "extract reports its fragments and the near matches" with scenarios {
-  with_tool(() => {
+  with_files(two_manuals, () => {
     expect run_command("extract in out") == summary(
       manuals: 2,
       size: "345 bytes before, 288 after",
@@ -109,18 +115,17 @@ test "extract reports its fragments and the near matches" with scenarios {
 
 test "near-matches.txt lists every place of every near block, and no other" with scenarios {
   similarity = each(1, 50, 75, 100)
-  scenarios.run(main, autostart: false, () => {
-    var places = 0
-    for seed in 0..40 {
-      drawn = editor.draw(u64(seed + 100 * similarity))
-      for (name, text) in drawn.manuals { write_file("in{seed}/{name}", text) }
-      expect run_command("extract in{seed} out{seed} --similarity {similarity}").exit_code == 0
-      report = read_file("out{seed}/near-matches.txt") else panic("there's no report")
+  var places = 0
+  for seed in 0..40 {
+    drawn = editor.draw(u64(seed + 100 * similarity))
+    with_files(drawn.manuals.map(((name, text)) => ("in/{name}", text)), () => {
+      expect run_command("extract in out --similarity {similarity}").exit_code == 0
+      report = read_file("out/near-matches.txt") else panic("there's no report")
       places += editor.expect_every_near_block(report, drawn, similarity)
-    }
+    })
+  }
 
-    expect places > 0
-  })
+  expect places > 0
 }
 
 test "drawn manuals come back from the disk, whatever they're named" (seed: u8) with scenarios {
@@ -131,8 +136,7 @@ test "drawn manuals come back from the disk, whatever they're named" (seed: u8) 
   )
 
   drawn = outlines.draw(seed)
-  scenarios.run(main, autostart: false, () => {
-    for at, name in names { write_file("in/{name}", drawn[at].text) }
+  with_files(List.filled_by(names.size, at => ("in/{names[at]}", drawn[at].text)), () => {
     expect run_command("extract in out").stderr == ""
     expect run_command("expand out back") == CommandResult { stdout: "Expanded 3 manuals.\n" }
     for at, name in names {
@@ -143,8 +147,7 @@ test "drawn manuals come back from the disk, whatever they're named" (seed: u8) 
 }
 
 test "manuals that share too little come through unchanged" with scenarios {
-  with_tool(() => {
-    write_file("in/brake.png", "picture")
+  with_files(two_manuals + [("in/brake.png", "picture")], () => {
     expect run_command("extract in out --min-saving 500").stderr
       == "passages: skipped 1 file without .md or .txt, such as brake.png\n"
     expect read_file("out/manuals/ex-200.md") == small
@@ -154,12 +157,12 @@ test "manuals that share too little come through unchanged" with scenarios {
 }
 
 test "a table of values isn't shared if that would make it longer" with scenarios {
-  scenarios.run(main, autostart: false, () => {
-    for model in [1000, 2000] {
-      rows = List.filled_by(60, row => "| M{row.zero_pad(2)} | \{\{mm:{model + row}}} |\n")
-      write_file("in/{model}.md", rows.join(""))
-    }
+  tables = [1000, 2000].map(model => {
+    rows = List.filled_by(60, row => "| M{row.zero_pad(2)} | \{\{mm:{model + row}}} |\n")
+    ("in/{model}.md", rows.join(""))
+  })
 
+  with_files(tables, () => {
     expect run_command("extract in out").exit_code == 0
     expect read_file("out/fragments.txt") == ""
   })
@@ -257,7 +260,7 @@ test "Korean and Hindi are compared by whole words" with scenarios {
 }
 
 test "a fragment that's saved with a byte-order mark expands as it did before" with scenarios {
-  with_tool(() => {
+  with_files(two_manuals, () => {
     expect run_command("extract in out").exit_code == 0
     fragment = read_file("out/fragments/0001.md") else panic("there's no fragment")
     write_file("out/fragments/0001.md", "\u{feff}{fragment}")
@@ -267,20 +270,19 @@ test "a fragment that's saved with a byte-order mark expands as it did before" w
 }
 
 test "a library that was made with a lettered step cut still expands" with scenarios {
-  scenarios.run(main, autostart: false, () => {
-    write_file("lib/manuals/a.md", "a) Pull out the fuse.\n\n@fragment 0001\n")
-    write_file("lib/fragments/0001.md", "   {cooling}")
+  manual = "a) Pull out the fuse.\n\n@fragment 0001\n"
+  with_files([("lib/manuals/a.md", manual), ("lib/fragments/0001.md", "   {cooling}")], () => {
     expect run_command("expand lib out").exit_code == 0
     expect read_file("out/a.md") == "a) Pull out the fuse.\n\n   {cooling}"
   })
 }
 
 test "a mistake in a manual is reported with its line, and nothing is written" with scenarios {
-  with_tool(() => {
-    write_file("in/zz.md", "Text\n::: warning\n")
+  files =
+    two_manuals + [("in/zz.md", "Text\n::: warning\n"), ("library/manuals/a.md", "@fragment 7")]
+  with_files(files, () => {
     expect run_command("extract in out")
       == refused(1, "zz.md:2: this box is never closed by a line of :::")
-    write_file("library/manuals/a.md", "@fragment 7")
     expect run_command("expand library out") == refused(1, "a.md:1: there's no fragment 7")
     expect read_file("out/manuals/ex-200.md") is none and read_file("out/a.md") is none
   })
@@ -290,10 +292,12 @@ const brake_warning = "::: warning\nIsolate the \{\{model}} before you touch its
 
 // Expands a library that has a sound manual, a.md and one fragment.
 fn expect_not_expanded(manual: Str, name: Str, fragment: Str, message: Str) {
-  scenarios.run(main, autostart: false, () => {
-    write_file("lib/manuals/0.md", "Sound.\n")
-    write_file("lib/manuals/a.md", manual)
-    write_file("lib/fragments/{name}.md", fragment)
+  files: List<File> = [
+    ("lib/manuals/0.md", "Sound.\n"),
+    ("lib/manuals/a.md", manual),
+    ("lib/fragments/{name}.md", fragment),
+  ]
+  with_files(files, () => {
     expect run_command("expand lib out") == refused(1, message)
     expect read_file("out/0.md") is none and read_file("out/a.md") is none
   })
@@ -322,8 +326,7 @@ test "expand refuses a reference that doesn't begin its line" with scenarios {
 }
 
 test "so does extract" with scenarios {
-  scenarios.run(main, autostart: false, () => {
-    write_file("in/a.md", "# Brake\n\nOpen the cabinet. @fragment 0001 \{\{model:X}}\n")
+  with_files([("in/a.md", "# Brake\n\nOpen the cabinet. @fragment 0001 \{\{model:X}}\n")], () => {
     expect run_command("extract in out") == refused(1, "a.md:3: {misplaced}")
     expect read_file("out/manuals/a.md") is none
   })
@@ -338,24 +341,28 @@ test "expand refuses a mistyped reference" with scenarios {
 }
 
 test "so do update and extract" with scenarios {
-  with_files([("lib/fragments/0001.md", lock_warning), ("old/manuals/a.md", cool)], () => {
-    write_file("lib/manuals/a.md", "@fragment 0001\n")
-    for folder in ["lib/manuals", "in"] {
-      write_file("{folder}/b.md", "# Brake\n\nOpen the cabinet.\n\n@fragment\u{a0}0001\n")
-    }
-
-    expect run_command(each("update lib out", "update old out --add in", "extract in out"))
-      == refused(1, "b.md:5: {mistyped}")
-    expect read_file("out/manuals/b.md") is none
-  })
+  manual = "# Brake\n\nOpen the cabinet.\n\n@fragment\u{a0}0001\n"
+  with_files(
+    [
+      ("lib/fragments/0001.md", lock_warning),
+      ("lib/manuals/a.md", "@fragment 0001\n"),
+      ("lib/manuals/b.md", manual),
+      ("old/manuals/a.md", cool),
+      ("in/b.md", manual),
+    ],
+    () => {
+      expect run_command(each("update lib out", "update old out --add in", "extract in out"))
+        == refused(1, "b.md:5: {mistyped}")
+      expect read_file("out/manuals/b.md") is none
+    },
+  )
 }
 
 test "folders that can't be used are refused" with scenarios {
-  with_tool(() => {
+  with_files(two_manuals + [("other/.keep", "")], () => {
     expect run_command("extract gone out") == refused(2, "gone: no such file or folder")
     expect run_command(each("extract in in", "extract in in/out", "expand in in/out"))
       == refused(2, "the output has to be outside the folder that's read")
-    write_file("other/.keep", "")
     expect run_command("extract other out")
       == refused(2, "found no manuals, which end in .md or .txt")
     expect run_command("extract in other") == refused(3, "couldn't save other: it already exists")
@@ -366,30 +373,23 @@ test "folders that can't be used are refused" with scenarios {
 }
 
 test "whatever fails, the output appears whole or not at all" with scenarios {
-  with_tool(() => check_all_or_nothing("extract in out"))
+  with_files(two_manuals, () => check_all_or_nothing("extract in out"))
 }
 
 test "so do the expanded manuals" with scenarios {
-  with_tool(() => {
+  with_files(two_manuals, () => {
     expect run_command("extract in out").exit_code == 0
     check_all_or_nothing("expand out back")
   })
 }
 
 test "two runs with the same output act as if one ran after the other" with scenarios {
-  with_tool(() => check_concurrent("extract in out", "extract in out --min-saving 500", busy: [
-    "busy",
-  ]))
+  with_files(two_manuals, () => {
+    check_concurrent("extract in out", "extract in out --min-saving 500", busy: ["busy"])
+  })
 }
 
 const cool = "Wait for the brake to cool before you touch the drum or the linings.\n"
-
-fn with_files(files: [(Str, Str)], scene: fn()) {
-  scenarios.run(main, autostart: false, () => {
-    for (path, text) in files { write_file(path, text) }
-    scene()
-  })
-}
 
 const locking = """
   ::: warning
@@ -525,23 +525,29 @@ test "the largest old fragment goes first, whatever --min-saving is" with scenar
 
 test "update shares neither the inside of a box nor other wording" with scenarios {
   (boxed, reworded) = ("::: caution\n{cool}:::\n", cool.replace("linings", "shoes"))
-  with_files([("lib/fragments/cool.md", cool), ("lib/manuals/a.md", "@fragment cool\n")], () => {
-    write_file("new/b.md", boxed)
-    write_file("new/c.md", reworded)
-    expect run_command("update lib out --add new") == summary(
-      manuals: 3,
-      size: "221 bytes before, 236 after",
-      fragments: "1, with 1 reference",
-      near_matches: "1 group",
-      added: "2 manuals, 0 fragments, 0 references",
-    )
-    expect read_file("out/manuals/b.md") == boxed and read_file("out/manuals/c.md") == reworded
-  })
+  with_files(
+    [
+      ("lib/fragments/cool.md", cool),
+      ("lib/manuals/a.md", "@fragment cool\n"),
+      ("new/b.md", boxed),
+      ("new/c.md", reworded),
+    ],
+    () => {
+      expect run_command("update lib out --add new") == summary(
+        manuals: 3,
+        size: "221 bytes before, 236 after",
+        fragments: "1, with 1 reference",
+        near_matches: "1 group",
+        added: "2 manuals, 0 fragments, 0 references",
+      )
+      expect read_file("out/manuals/b.md") == boxed and read_file("out/manuals/c.md") == reworded
+    },
+  )
 }
 
 test "update keeps what an editor wrote, and reports it by the whole manuals' lines"
     with scenarios {
-  library: List<(Str, Str)> = [
+  library: List<File> = [
     ("fragments/steps.md", "\u{feff}- Stop the car.\r\n- Lock the \{\{part}}."),
     ("fragments/cool.md", cool),
     ("fragments/old/not closed.md", "::: warning \{\{a:"),
@@ -549,9 +555,10 @@ test "update keeps what an editor wrote, and reports it by the whole manuals' li
     ("manuals/c.md", "\u{feff}@fragment cool\r\n"),
   ]
 
-  with_files([("new/a.md", "\n" + cool.replace("linings", "shoes"))], () => {
-    for (name, text) in library { write_file("lib/{name}", text) }
-    write_file("lib/fragments.txt", "Out of date.")
+  var files = library.map(((name, text)) => ("lib/{name}", text))
+  files.push(("lib/fragments.txt", "Out of date."))
+  files.push(("new/a.md", "\n" + cool.replace("linings", "shoes")))
+  with_files(files, () => {
     expect run_command("update lib out --add new").exit_code == 0
     for (name, text) in library { expect read_file("out/{name}") == text }
     expect read_file("out/fragments.txt") == """
@@ -615,12 +622,18 @@ test "so it does in extract" with scenarios {
 }
 
 test "update refuses a new manual that has an old one's name" with scenarios {
-  with_files([("lib/fragments/cool.md", cool), ("new/ex-200.md", cool)], () => {
-    write_file("lib/manuals/ex-200.md", "@fragment cool\n")
-    expect run_command("update lib out --add new")
-      == refused(2, "the library already has a manual named ex-200.md")
-    expect read_file("out/manuals/ex-200.md") is none
-  })
+  with_files(
+    [
+      ("lib/fragments/cool.md", cool),
+      ("lib/manuals/ex-200.md", "@fragment cool\n"),
+      ("new/ex-200.md", cool),
+    ],
+    () => {
+      expect run_command("update lib out --add new")
+        == refused(2, "the library already has a manual named ex-200.md")
+      expect read_file("out/manuals/ex-200.md") is none
+    },
+  )
 }
 
 test "update refuses a second --add" with scenarios {
@@ -672,11 +685,18 @@ test "each folder that an update is given is in the new library, or nothing is w
 }
 
 test "update refuses a reference to no fragment" with scenarios {
-  with_files([("lib/fragments/cool.md", cool), ("new/b.md", cool)], () => {
-    write_file("lib/manuals/a.md", "@fragment cool\n\n@fragment 0009\n")
-    expect run_command("update lib out --add new") == refused(1, "a.md:3: there's no fragment 0009")
-    expect read_file("out/manuals/b.md") is none
-  })
+  with_files(
+    [
+      ("lib/fragments/cool.md", cool),
+      ("lib/manuals/a.md", "@fragment cool\n\n@fragment 0009\n"),
+      ("new/b.md", cool),
+    ],
+    () => {
+      expect run_command("update lib out --add new")
+        == refused(1, "a.md:3: there's no fragment 0009")
+      expect read_file("out/manuals/b.md") is none
+    },
+  )
 }
 
 test "update refuses what expand or extract would, in the same words" with scenarios {
@@ -688,21 +708,27 @@ test "update refuses what expand or extract would, in the same words" with scena
     ("a.png", "No manual."),
   )
 
-  with_files([("lib/fragments/cool.md", cool), ("lib/manuals/b.md", "@fragment cool")], () => {
-    write_file("bad/fragments/cool.md", cool)
-    write_file("bad/manuals/{name}", text)
-    for (update, other) in [
-      ("update bad out", "expand bad out"),
-      ("update gone out", "expand gone out"),
-      ("update lib out --add bad/manuals", "extract bad/manuals out"),
-      ("update lib out --add gone", "extract gone out"),
-    ] {
-      result = run_command(update)
-      expect result.exit_code != 0 and result == run_command(other)
-    }
+  with_files(
+    [
+      ("lib/fragments/cool.md", cool),
+      ("lib/manuals/b.md", "@fragment cool"),
+      ("bad/fragments/cool.md", cool),
+      ("bad/manuals/{name}", text),
+    ],
+    () => {
+      for (update, other) in [
+        ("update bad out", "expand bad out"),
+        ("update gone out", "expand gone out"),
+        ("update lib out --add bad/manuals", "extract bad/manuals out"),
+        ("update lib out --add gone", "extract gone out"),
+      ] {
+        result = run_command(update)
+        expect result.exit_code != 0 and result == run_command(other)
+      }
 
-    expect read_file("out/fragments.txt") is none
-  })
+      expect read_file("out/fragments.txt") is none
+    },
+  )
 }
 
 test "update's output has to be new, and outside both folders" with scenarios {
@@ -714,9 +740,8 @@ test "update's output has to be new, and outside both folders" with scenarios {
 }
 
 test "whatever fails, an updated library appears whole or not at all" with scenarios {
-  with_tool(() => {
+  with_files(two_manuals + [("new/ex-50.md", small.replace("0.3", "0.4"))], () => {
     expect run_command("extract in lib").exit_code == 0
-    write_file("new/ex-50.md", small.replace("0.3", "0.4"))
     check_all_or_nothing("update lib out --add new")
   })
 }
@@ -769,12 +794,20 @@ test "each piece has to save enough by itself" with scenarios {
 }
 
 test "all the copies of a section count together, whatever is around them" with scenarios {
-  with_files([("in/c.md", "{ropes}\n{brake("EX-50")}")], () => {
-    write_file("in/a.md", "{brake("EX-200")}\n{doors}\n{ropes}")
-    write_file("in/b.md", "{brake("EX-900")}\n{doors}\n{ropes}")
-    expect run_command("extract in out --by-section")
-      == summary(manuals: 3, size: "978 bytes before, 521 after", fragments: "3, with 8 references")
-  })
+  with_files(
+    [
+      ("in/a.md", "{brake("EX-200")}\n{doors}\n{ropes}"),
+      ("in/b.md", "{brake("EX-900")}\n{doors}\n{ropes}"),
+      ("in/c.md", "{ropes}\n{brake("EX-50")}"),
+    ],
+    () => {
+      expect run_command("extract in out --by-section") == summary(
+        manuals: 3,
+        size: "978 bytes before, 521 after",
+        fragments: "3, with 8 references",
+      )
+    },
+  )
 }
 
 test "the top of a manual is a section, and so is each of two headings in a row" with scenarios {
