@@ -19,6 +19,18 @@ const small = """
 
 const large = small.replace("EX-200", "EX-900").replace("the result", "the gap")
 
+const cool = "Wait for the brake to cool before you touch the drum or the linings.\n"
+const notice = "Post a notice at every landing, so that nobody calls the car while you work.\n"
+
+const warning = """
+  ::: warning
+  Isolate the \{\{model}} and lock the main switch before you touch its brake.
+  :::
+
+  """
+
+fn warning_for(model: Str) -> Text { warning.replace("model", "model:{model}") }
+
 // A file's path and its text.
 type File = (Text, Text)
 
@@ -174,15 +186,13 @@ fn expect_pair_extracted(first: Str, second: Str, expected: CommandResult) {
   })
 }
 
-const cooling = "Then wait for the brake to cool before you touch the drum or the linings.\n"
-
 test "a lettered step keeps its second paragraph" with scenarios {
-  first = "a) Open the main switch.\n\n   {cooling}"
-  second = "a) Pull out the fuse.\n\n   {cooling}"
+  first = "a) Open the main switch.\n\n   {cool}"
+  second = "a) Pull out the fuse.\n\n   {cool}"
   expect_pair_extracted(
     first,
     second,
-    summary(manuals: 2, size: "203 bytes before, 203 after", near_matches: "1 group"),
+    summary(manuals: 2, size: "193 bytes before, 193 after", near_matches: "1 group"),
   )
 }
 
@@ -218,12 +228,12 @@ test "so do steps with the other markers" with scenarios {
 }
 
 test "a whole lettered step is shared without the one above it" with scenarios {
-  first = "a) Open the main switch.\nb) {cooling}"
-  second = "a) Pull out the fuse.\nb) {cooling}"
+  first = "a) Open the main switch.\nb) {cool}"
+  second = "a) Pull out the fuse.\nb) {cool}"
   expect_pair_extracted(
     first,
     second,
-    summary(manuals: 2, size: "201 bytes before, 154 after", fragments: "1, with 2 references"),
+    summary(manuals: 2, size: "191 bytes before, 149 after", fragments: "1, with 2 references"),
   )
 }
 
@@ -271,9 +281,9 @@ test "a fragment that's saved with a byte-order mark expands as it did before" w
 
 test "a library that was made with a lettered step cut still expands" with scenarios {
   manual = "a) Pull out the fuse.\n\n@fragment 0001\n"
-  with_files([("lib/manuals/a.md", manual), ("lib/fragments/0001.md", "   {cooling}")], () => {
+  with_files([("lib/manuals/a.md", manual), ("lib/fragments/0001.md", "   {cool}")], () => {
     expect run_command("expand lib out").exit_code == 0
-    expect read_file("out/a.md") == "a) Pull out the fuse.\n\n   {cooling}"
+    expect read_file("out/a.md") == "a) Pull out the fuse.\n\n   {cool}"
   })
 }
 
@@ -287,8 +297,6 @@ test "a mistake in a manual is reported with its line, and nothing is written" w
     expect read_file("out/manuals/ex-200.md") is none and read_file("out/a.md") is none
   })
 }
-
-const brake_warning = "::: warning\nIsolate the \{\{model}} before you touch its brake.\n:::\n"
 
 // Expands a library that has a sound manual, a.md and one fragment.
 fn expect_not_expanded(manual: Str, name: Str, fragment: Str, message: Str) {
@@ -305,14 +313,14 @@ fn expect_not_expanded(manual: Str, name: Str, fragment: Str, message: Str) {
 
 test "expand refuses a stray parameter, by its line in the library" with scenarios {
   manual = "@fragment 0001 \{\{model:X}}\n\nRestart the \{\{model}}.\n"
-  expect_not_expanded(manual, "0001", brake_warning, `a.md:3: {{model}} has no value`)
+  expect_not_expanded(manual, "0001", warning, `a.md:3: {{model}} has no value`)
 }
 
 test "expand refuses a fragment whose box is left open, by its name" with scenarios {
   expect_not_expanded(
     "@fragment brake-warning \{\{model:X}}\n\nOpen the cabinet.\n",
     "brake-warning",
-    brake_warning.trim_suffix(":::\n"),
+    warning.trim_suffix(":::\n"),
     "a.md:1: fragment brake-warning, line 1: this box is never closed by a line of :::",
   )
 }
@@ -322,7 +330,7 @@ const misplaced = "@fragment may only be the start of a reference, at the beginn
 test "expand refuses a reference that doesn't begin its line" with scenarios {
   before = each("   ", "- ", "Then wait. ")
   manual = "1. Open the cabinet.\n\n{before}@fragment 0001 \{\{model:X}}\n"
-  expect_not_expanded(manual, "0001", brake_warning, "a.md:3: {misplaced}")
+  expect_not_expanded(manual, "0001", warning, "a.md:3: {misplaced}")
 }
 
 test "so does extract" with scenarios {
@@ -332,20 +340,19 @@ test "so does extract" with scenarios {
   })
 }
 
-const lock_warning = "::: warning\nLock the main switch before you touch the brake.\n:::\n"
 const mistyped = "a line that begins with @fragment has to be a reference, as in @fragment 0001"
 
 test "expand refuses a mistyped reference" with scenarios {
   line = each("@Fragment 0001", "@fragment0001", "@fragment: 0001", "@fragment\u{a0}0001")
-  expect_not_expanded("# Brake\n\n{line}\n", "0001", lock_warning, "a.md:3: {mistyped}")
+  expect_not_expanded("# Brake\n\n{line}\n", "0001", warning, "a.md:3: {mistyped}")
 }
 
 test "so do update and extract" with scenarios {
   manual = "# Brake\n\nOpen the cabinet.\n\n@fragment\u{a0}0001\n"
   with_files(
     [
-      ("lib/fragments/0001.md", lock_warning),
-      ("lib/manuals/a.md", "@fragment 0001\n"),
+      ("lib/fragments/0001.md", warning),
+      ("lib/manuals/a.md", "@fragment 0001 \{\{model:X}}\n"),
       ("lib/manuals/b.md", manual),
       ("old/manuals/a.md", cool),
       ("in/b.md", manual),
@@ -389,26 +396,13 @@ test "two runs with the same output act as if one ran after the other" with scen
   })
 }
 
-const cool = "Wait for the brake to cool before you touch the drum or the linings.\n"
-
-const locking = """
-  ::: warning
-  Isolate the \{\{model}} and lock the main switch before you touch its brake.
-  :::
-
-  """
-
-fn locking_for(model: Str) -> Text { locking.replace("model", "model:{model}") }
-
-const notice = "Post a notice at every landing, so that nobody calls the car while you work.\n"
-
 test "a new manual uses a fragment that was renamed" with scenarios {
   with_files(
     [
-      ("lib/fragments/brake-warning.md", locking),
+      ("lib/fragments/brake-warning.md", warning),
       ("lib/manuals/a.md", "# Passenger lift\n\n@fragment brake-warning \{\{model:EX-200}}\n"),
       ("lib/manuals/b.md", "# Freight hoist\n\n@fragment brake-warning \{\{model:EX-900}}\n"),
-      ("new/c.md", "# Dumbwaiter\n\n{locking_for("EX-50")}\nOpen the cabinet.\n"),
+      ("new/c.md", "# Dumbwaiter\n\n{warning_for("EX-50")}\nOpen the cabinet.\n"),
     ],
     () => {
       expect run_command("update lib out --add new") == summary(
@@ -473,10 +467,10 @@ test "a fragment is widened for a new model, and a second update changes nothing
 test "update shares what editors wrote, and keeps an unused fragment" with scenarios {
   with_files(
     [
-      ("lib/fragments/0002.md", locking),
+      ("lib/fragments/0002.md", warning),
       ("lib/fragments/0007.md", "Oil the guide rails once a year.\n"),
       ("lib/manuals/a.md", "@fragment 0002 \{\{model:EX-200}}\n\n{notice}"),
-      ("lib/manuals/b.md", "{notice}\n{locking_for("EX-900")}"),
+      ("lib/manuals/b.md", "{notice}\n{warning_for("EX-900")}"),
     ],
     () => {
       expect run_command("update lib out") == summary(
@@ -505,11 +499,11 @@ test "the largest old fragment goes first, whatever --min-saving is" with scenar
   measure = "Measure between all three phases to see that none is live.\n"
   with_files(
     [
-      ("lib/fragments/0001.md", locking),
-      ("lib/fragments/0002.md", "{locking}\n{measure}"),
+      ("lib/fragments/0001.md", warning),
+      ("lib/fragments/0002.md", "{warning}\n{measure}"),
       ("lib/manuals/a.md", "@fragment 0001 \{\{model:EX-200}}\n\n{notice}"),
       ("lib/manuals/b.md", "@fragment 0002 \{\{model:EX-900}}\n"),
-      ("new/c.md", "{locking_for("EX-50")}\n{measure}\n{notice}"),
+      ("new/c.md", "{warning_for("EX-50")}\n{measure}\n{notice}"),
     ],
     () => {
       expect run_command("update lib out --add new --min-saving 500") == summary(
@@ -756,7 +750,7 @@ fn brake(model: Str) -> Text {
   """
     ## Brake
 
-    {locking_for(model)}
+    {warning_for(model)}
     1. Check the air gap with a feeler gauge.
     2. Replace any lining that is worn.
 
