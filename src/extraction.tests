@@ -99,7 +99,7 @@ test "odd manuals come back exactly, and are refused only for a mistake" (
   _ = expect_round_trip_or_mistake(pieces, cut)
 }
 
-test "so do odd manuals that are long enough to share a passage" {
+test "odd manuals that are long enough to share a passage come back exactly, or have a mistake" {
   set_time_limit(120s)
   var rng = random.new(1), accepted = 0
   for _ in 0..2000 {
@@ -361,7 +361,9 @@ test "the keyword is refused as a word or at a line's start, and is otherwise te
   )
 }
 
-test "so it is on a first line, in every mix of capitals" (capitals: [Bool; 8]) {
+test "on a first line, the keyword is refused only where it's a mistake, in any capitals" (
+  capitals: [Bool; 8],
+) {
   var word = "@"
   for at, c in "fragment".bytes {
     word.push(if capitals[at] { c.upper_ascii() } else { c })

@@ -217,7 +217,7 @@ fn four_steps(verbs: [Str; 4]) -> Text {
     """
 }
 
-test "so do steps with the other markers" with scenarios {
+test "a step keeps its second paragraph after a bullet, (a), 2.1. or B." with scenarios {
   first = four_steps(["Open", "Test", "Warn", "Sign"])
   second = four_steps(["Lock", "Check", "Tell", "Finish"])
   expect_pair_extracted(
@@ -269,7 +269,7 @@ test "Korean and Hindi are compared by whole words" with scenarios {
   )
 }
 
-test "a fragment that's saved with a byte-order mark expands as it did before" with scenarios {
+test "a byte-order mark on a fragment's file doesn't reach the manuals" with scenarios {
   with_files(two_manuals, () => {
     expect run_command("extract in out").exit_code == 0
     fragment = read_file("out/fragments/0001.md") else panic("there's no fragment")
@@ -333,7 +333,7 @@ test "expand refuses a reference that doesn't begin its line" with scenarios {
   expect_not_expanded(manual, "0001", warning, "a.md:3: {misplaced}")
 }
 
-test "so does extract" with scenarios {
+test "extract refuses a reference that doesn't begin its line" with scenarios {
   with_files([("in/a.md", "# Brake\n\nOpen the cabinet. @fragment 0001 \{\{model:X}}\n")], () => {
     expect run_command("extract in out") == refused(1, "a.md:3: {misplaced}")
     expect read_file("out/manuals/a.md") is none
@@ -347,7 +347,7 @@ test "expand refuses a mistyped reference" with scenarios {
   expect_not_expanded("# Brake\n\n{line}\n", "0001", warning, "a.md:3: {mistyped}")
 }
 
-test "so do update and extract" with scenarios {
+test "update and extract refuse a mistyped reference" with scenarios {
   manual = "# Brake\n\nOpen the cabinet.\n\n@fragment\u{a0}0001\n"
   with_files(
     [
@@ -379,18 +379,18 @@ test "folders that can't be used are refused" with scenarios {
   })
 }
 
-test "whatever fails, the output appears whole or not at all" with scenarios {
+test "whatever fails, an extracted library appears whole or not at all" with scenarios {
   with_files(two_manuals, () => check_all_or_nothing("extract in out"))
 }
 
-test "so do the expanded manuals" with scenarios {
+test "whatever fails, the expanded manuals appear whole or not at all" with scenarios {
   with_files(two_manuals, () => {
     expect run_command("extract in out").exit_code == 0
     check_all_or_nothing("expand out back")
   })
 }
 
-test "two runs with the same output act as if one ran after the other" with scenarios {
+test "two extracts with the same output act as if one ran after the other" with scenarios {
   with_files(two_manuals, () => {
     check_concurrent("extract in out", "extract in out --min-saving 500", busy: ["busy"])
   })
@@ -603,13 +603,13 @@ test "update lists a plain copy of any one use of a fragment" with scenarios {
   )
 }
 
-test "one byte takes the singular too" with scenarios {
+test "update's summary gives one byte in the singular" with scenarios {
   with_files([("lib/manuals/a.md", "a")], () => {
     expect run_command("update lib out").stdout.contains(" 1 byte before, 1 after\n")
   })
 }
 
-test "so it does in extract" with scenarios {
+test "extract's summary gives one byte in the singular" with scenarios {
   with_files([("in/a.md", "\n")], () => {
     expect run_command("extract in out") == summary(manuals: 1, size: "1 byte before, 1 after")
   })
@@ -641,7 +641,7 @@ test "update refuses a second --add" with scenarios {
   )
 }
 
-test "but not an operand that's named like it, or another option that's repeated" with scenarios {
+test "update accepts an operand that's named --add, and a repeated --min-saving" with scenarios {
   with_files([("lib/manuals/a.md", cool), ("one/b.md", cool)], () => {
     expect run_command("update --add one --min-saving 500 --min-saving 1 -- lib --add").exit_code
       == 0
@@ -780,7 +780,7 @@ test "--by-section shares a passage in pieces that part above each heading" with
   })
 }
 
-test "each piece has to save enough by itself" with scenarios {
+test "each piece of a passage that's parted by section has to save enough" with scenarios {
   with_files([("in/a.md", lift), ("in/b.md", hoist)], () => {
     expect run_command("extract in out --by-section --min-saving 60")
       == summary(manuals: 2, size: "581 bytes before, 451 after", fragments: "1, with 2 references")

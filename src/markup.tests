@@ -26,11 +26,11 @@ test outline {
 
 fn holds_indented_text(word: Str) -> Bool { outline("{word} Open.\n\n    Wait.") == "item 1-3" }
 
-test "these are markers" {
+test "a bullet, a letter or a dotted number is a marker" {
   expect holds_indented_text(each("•", "a)", "z.", "(a)", "A)", "Z.", "(Z)", "2.1.", "12.0.345."))
 }
 
-test "these aren't" {
+test "a word that only looks like a marker starts no item" {
   words = `2.1 (3) iv. Step !!! ab) (a (a). a (ab) () é) [) @. a.b. 2.a. 2.1) 2..1. .1. . ) •• ◦ •a`
   for word in words.words() { expect (word, holds_indented_text(word)) == (word, false) }
 }

@@ -118,7 +118,7 @@ fn draw_words(edit rng: random.Rng, most: Int) -> List<Word> {
 }
 
 // There are few wordings, so that a missed pair isn't hidden by a chain.
-test "so they are when each copy has its own values" {
+test "the groups are those from comparing every pair of copies that have their own values" {
   set_time_limit(120s)
   var rng = random.new(1)
   for _ in 0..3000 {
@@ -174,9 +174,7 @@ fn draw_word(edit rng: random.Rng, script: Script) -> Text {
 
 const separators: List<Text> = [" ", "\n", ", ", "-", "।", "\u{a0}", "\u{3000}", " ⚠\u{fe0f}"]
 
-test "in each of these scripts, the words are what's between the spaces and punctuation" (
-  seed: u64,
-) {
+test "in a script that has spaces, words are parted by just those and punctuation" (seed: u64) {
   var rng = random.new(seed)
   words = List.filled_by(8, _ => draw_word(edit rng, Script.all[rng.below(Script.all.size)]))
   text = words.map(word => word + separators[rng.below(separators.size)]).join("")

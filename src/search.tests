@@ -140,12 +140,12 @@ test "the choice is the same as trying every run in every round" (seed: u64, ext
   expect_same_as_model(seed, 1 + Int(extra))
 }
 
-test "it's the same when any saving will do" {
+test "the choice is the model's when any saving will do" {
   set_time_limit(120s)
   for seed in 0..2000 { expect_same_as_model(u64(seed), 1) }
 }
 
-test "it's the same when some blocks are taken from the start" {
+test "the choice is the model's when some blocks are taken from the start" {
   set_time_limit(120s)
   for seed in 0..1000 {
     made = samples.copied_manuals(u64(seed))

@@ -46,7 +46,7 @@ test "sections are shared as if each were a manual of its own" (seed: u64, extra
   _ = expect_same_as_model(drawn_manuals(seed), 1 + Int(extra))
 }
 
-test "so are many that would be shared otherwise without the option" {
+test "sections are shared as the model says in many sets where the option matters" {
   set_time_limit(120s)
   are_different = List.filled_by(1700, seed => expect_same_as_model(drawn_manuals(u64(seed)), 1))
   expect are_different.count(is_different => is_different) > 150

@@ -71,7 +71,7 @@ test "an old fragment is used however little it saves, but only for its exact wo
     == manuals(["@fragment go", texts[1], texts[2], texts[3], texts[4]])
 }
 
-test "an old fragment doesn't reach across a reference either" {
+test "a new use of an old fragment doesn't reach across a reference" {
   text = "{a}@fragment space\n{b}"
   expect updated([text], [("space", ""), ("both", "{a}\n{b}")]).manuals == manuals([text])
 }
@@ -92,7 +92,8 @@ test "widening reaches an old reference in a listing, and only then is one rewri
     == manuals(["```\n@fragment set \{\{a:1}} \{\{b:1}}\n```\n", `@fragment set {{a:2}} {{b:1}}`])
 }
 
-// The model follows the ticket's three steps on the manuals' text, and tries every run of blocks.
+// The model follows the three steps under "What an update shares" in README.md. It works on the
+// manuals' text, and tries every run of blocks.
 fn wording_of(text: Str) -> Text { with_marks(text, marks_of(text).map(mark => name_of(mark))) }
 
 fn passage_of(model: Drawn, cut: Cut) -> Str { model.whole[cut.manual].text[cut.start..cut.end] }
@@ -227,7 +228,7 @@ test "an edited library is updated as the model says" (seed: u64, extra: u8) {
   _ = expect_same_as_model(seed, 1 + Int(extra), by_section: each(false, true))
 }
 
-test "so are many that need each of the steps" {
+test "many libraries that need widening or new fragments are updated as the model says" {
   set_time_limit(120s)
   by_section = each(false, true)
   changes = List.filled_by(600, seed => expect_same_as_model(u64(seed), 1, by_section))
