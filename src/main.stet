@@ -224,7 +224,8 @@ fn repeats_add() -> Bool {
   options.count(word => word.cut('=').0 == "--add") > 1
 }
 
-fn main() -> u8 {
+// It's public for the tests, which are in several files.
+pub fn main() -> u8 {
   command = cli.read<Command>("passages") catch e { return cli.report(e) }
   if repeats_add() {
     return cli.report(cli.invalid("passages", "--add was given twice"))
