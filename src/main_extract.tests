@@ -1,8 +1,8 @@
 // Tests what extract makes of some manuals, and that expand turns a library back into them.
 import server/scenarios { CommandResult, read_file, run_command, write_file }
 import ./commands { cool, large, small, summary, two_manuals, with_files }
-import ./editor
 import ./outlines
+import ./similar_blocks
 
 test "extract writes fragments and references, and expand undoes it" with scenarios {
   with_files(two_manuals, () => {
@@ -61,11 +61,11 @@ test "near-matches.txt lists every place of every near block, and no other" with
   similarity = each(1, 50, 75, 100)
   var places = 0
   for seed in 0..40 {
-    drawn = editor.draw(u64(seed + 100 * similarity))
+    drawn = similar_blocks.draw(u64(seed + 100 * similarity))
     with_files(drawn.manuals.map(((name, text)) => ("in/{name}", text)), () => {
       expect run_command("extract in out --similarity {similarity}").exit_code == 0
       report = read_file("out/near-matches.txt") else panic("there's no report")
-      places += editor.expect_every_near_block(report, drawn, similarity)
+      places += similar_blocks.expect_every_near_block(report, drawn, similarity)
     })
   }
 

@@ -1,5 +1,5 @@
 import random
-import ./edited { Cut, Drawn, label_of, marks_of, name_of, reference_to, with_marks }
+import ./edited_libraries { Cut, Drawn, label_of, marks_of, name_of, reference_to, with_marks }
 import ./markup
 import ./samples { is_heading, manuals }
 
@@ -198,7 +198,7 @@ fn model_share(edit model: Drawn, min_saving: Int, by_section: Bool) {
 }
 
 fn expect_same_as_model(seed: u64, min_saving: Int, by_section: Bool) -> Changes {
-  drawn = edited.draw(seed)
+  drawn = edited_libraries.draw(seed)
   expect extraction.expand(drawn.library()) == drawn.whole[..drawn.whole.size - 1]
   var model = copy drawn, widened = Set<Text>()
   for old_file in drawn.files.entry_list().sorted_by(file => (-file.value.size, file.key[..])) {
