@@ -145,8 +145,7 @@ fn saved_again(file: Str, mark: Str, ending: Str) -> Text {
 
 test "how an editor begins and ends a fragment's file changes no manual" (seed: u64) {
   (mark, ending) = (each("", "\u{feff}"), each("", "\n", "\r\n"))
-  drawn = outlines.draw(seed)
-  documents = manuals(drawn.map(outline => outline.text[..]))
+  documents = outlines.draw_documents(seed)
   var library = extracted(documents).library
   library.files =
     Map.of_pairs(library.files.map((name, file) => (name, saved_again(file, mark, ending))))
@@ -194,10 +193,8 @@ test "no fragment begins or ends inside an item or a box" {
   by_section = each(false, true)
   var references = 0
   for seed in 0..400 {
-    drawn = outlines.draw(u64(seed))
-    documents = manuals(drawn.map(outline => outline.text[..]))
-    library = extracted(documents, by_section: by_section).library
-    for at, outline in drawn {
+    library = extracted(outlines.draw_documents(u64(seed)), by_section: by_section).library
+    for at, outline in outlines.draw(u64(seed)) {
       for (start, end) in replaced_spans(library.manuals[at].text, library.files) {
         expect outline.blocks.any(block => block.0 == start)
         expect outline.blocks.any(block => block.1 == end)
@@ -235,11 +232,7 @@ const mistakes: List<Text> = [
   "\t@fragment0001",
 ]
 
-fn drawn_library(seed: u64) -> Library {
-  drawn = outlines.draw(seed)
-  documents = manuals(drawn.map(outline => outline.text[..]))
-  extracted(documents).library
-}
+fn drawn_library(seed: u64) -> Library { extracted(outlines.draw_documents(seed)).library }
 
 test "a mistake in a library's manual is refused at its own line" (seed: u64) {
   var rng = random.new(seed), library = drawn_library(seed)

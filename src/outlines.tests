@@ -1,6 +1,8 @@
 // Draws manuals whose items and boxes are known by how they were written, and not by parsing them.
 // They're made of few sentences, so the insides of different items and boxes often match.
 import random { Rng }
+import ./corpus { Document }
+import ./samples
 
 // `blocks` has where each outermost block starts and ends in `text`.
 pub data Outline { text: Text, blocks: List<(Size, Size)> }
@@ -118,4 +120,10 @@ pub fn draw(seed: u64) -> List<Outline> {
     if rng.below(2) == 0 { text.add(pick(edit rng, endings)) }
     Outline { text, blocks }
   })
+}
+
+// Returns the manuals that `draw` makes from this seed, named a.md, b.md and c.md.
+pub fn draw_documents(seed: u64) -> List<Document> {
+  drawn = draw(seed)
+  samples.manuals(drawn.map(outline => outline.text[..]))
 }

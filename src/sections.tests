@@ -1,7 +1,7 @@
 import ./corpus { Document }
 import ./extraction
 import ./outlines
-import ./samples { is_heading, manuals }
+import ./samples { is_heading }
 
 // The model makes each section a manual of its own.
 fn sections_of(text: Str) -> List<Text> {
@@ -38,8 +38,7 @@ fn expect_same_as_model(documents: [Document], min_saving: Int) -> Bool {
 
 fn drawn_manuals(seed: u64) -> List<Document> {
   if seed % 2 == 0 { return samples.documents_of(samples.copied_manuals(seed)) }
-  drawn = outlines.draw(seed)
-  manuals(drawn.map(outline => outline.text[..]))
+  outlines.draw_documents(seed)
 }
 
 test "sections are shared as if each were a manual of its own" (seed: u64, extra: u8) {
