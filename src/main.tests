@@ -1,9 +1,52 @@
 // Tests what main.stet sees to itself: the command line, the folders and the save. What the
 // commands make of the manuals is tested in the files whose names begin with main_.
 import server/scenarios {
-  check_all_or_nothing, check_concurrent, read_file, run_command, write_file,
+  CommandResult, check_all_or_nothing, check_concurrent, read_file, run_command, write_file,
 }
-import ./commands { cool, refused, small, two_manuals, with_files }
+import ./commands { cool, refused, small, summary, two_manuals, with_files }
+
+test "the help of extract and of update gives each option in its own words" with scenarios {
+  with_files([], () => {
+    expect run_command("extract --help").stdout == """
+      usage: passages extract [options] MANUALS OUT
+      share what the manuals in a folder repeat
+        --min-saving BYTES    make a fragment only if it saves this much (at least 1) (1 by default)
+        --similarity PERCENT  list blocks that share this much of their words (1 to 100) (75 by default)
+        --by-section          keep each fragment to one section
+        -h, --help
+
+      """
+    expect run_command("update --help").stdout == """
+      usage: passages update [options] LIBRARY OUT
+      share more, and keep what's shared
+        --add MANUALS         add the manuals in this folder
+        --min-saving BYTES    make a new fragment only if it saves this much (at least 1) (1 by default)
+        --similarity PERCENT  list blocks that share this much of their words (1 to 100) (75 by default)
+        --by-section          keep each new fragment to one section
+        -h, --help
+
+      """
+  })
+}
+
+test "extract takes the last --similarity, skips other files, and won't save twice" with scenarios {
+  with_files(
+    [
+      ("in/a.md", "Open the main switch.\n"),
+      ("in/de/b.TXT", "Close the main valve.\n"),
+      ("in/brake.png", "picture"),
+      ("in/.old/c.md", ":::\n"),
+    ],
+    () => {
+      skipped = "passages: skipped 1 file without .md or .txt, such as brake.png\n"
+      printed = summary(manuals: 2, size: "44 bytes before, 44 after", near_matches: "1 group")
+      expect run_command("extract in out --similarity 100 --similarity 50")
+        == CommandResult { ..printed, stderr: skipped }
+      stderr = skipped + "passages: couldn't save out: it already exists\n"
+      expect run_command("extract in out") == CommandResult { exit_code: 3, stderr }
+    },
+  )
+}
 
 test "update refuses a second --add" with scenarios {
   with_files(

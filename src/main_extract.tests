@@ -180,6 +180,29 @@ test "a decimal number is no marker, and an e-mail address is no reference" with
   )
 }
 
+test "a copy with another line ending is listed, and the others are shared" with scenarios {
+  step = """
+    1. Tighten the upper bolts to \{\{torque:45 Nm}}, and then do up both of the lower nuts to \{\{torque:20 Nm}}.
+       Replace any bolt that shows rust.
+
+    """
+  with_files(
+    [
+      ("in/a.md", step),
+      ("in/b.md", step.replace("45", "60").replace("20", "25")),
+      ("in/c.md", step.replace("}.\n", "}.\r\n")),
+    ],
+    () => {
+      expect run_command("extract in out") == summary(
+        manuals: 3,
+        size: "433 bytes before, 377 after",
+        fragments: "1, with 2 references",
+        near_matches: "1 group",
+      )
+    },
+  )
+}
+
 test "a copy whose values aren't marked is a near match" with scenarios {
   first = "2. Tighten the bolts to \{\{torque:45 Nm}}.\n\n"
     + "On the \{\{model:EX-200}}, set the air gap to \{\{gap:0.3 mm}}.\n"

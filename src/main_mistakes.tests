@@ -44,6 +44,32 @@ test "expand refuses a fragment whose box is left open, by its name" with scenar
   )
 }
 
+test "expand refuses a value that its fragment has no parameter for" with scenarios {
+  manual = "# Brake\n\n@fragment cool \{\{model:EX-200}}\n"
+  expect_not_expanded(manual, "cool", cool, `a.md:3: fragment cool has no parameter {{model}}`)
+}
+
+test "expand blames a manual's open box, and not an unused fragment's" with scenarios {
+  with_files(
+    [
+      ("lib/fragments/lock.md", "::: warning\nLock the main switch.\n:::\n"),
+      ("lib/fragments/spare.md", "::: warning\n"),
+      ("lib/manuals/a.md", "@fragment lock\n\n@fragment lock\n\n::: note\nOpen the cabinet.\n"),
+    ],
+    () => {
+      expect run_command("expand lib out")
+        == refused(1, "a.md:5: this box is never closed by a line of :::")
+    },
+  )
+}
+
+test "extract refuses a manual that already has a reference" with scenarios {
+  with_files([("in/a.md", "# Brake\n\n@fragment 0001\n")], () => {
+    expect run_command("extract in out")
+      == refused(1, "a.md:3: this line already refers to a fragment, so expand the manual first")
+  })
+}
+
 test "expand refuses a reference that doesn't begin its line" with scenarios {
   before = each("   ", "- ", "Then wait. ")
   manual = "1. Open the cabinet.\n\n{before}@fragment 0001 \{\{model:X}}\n"

@@ -101,6 +101,25 @@ test "update shares what editors wrote, and keeps an unused fragment" with scena
   )
 }
 
+test "a new fragment is numbered on past four digits" with scenarios {
+  with_files(
+    [
+      ("lib/fragments/9999.md", "Oil the guide rails once a year.\n"),
+      ("lib/manuals/a.md", "# Lift\n\n{cool}"),
+      ("lib/manuals/b.md", "# Hoist\n\n{cool}"),
+    ],
+    () => {
+      expect run_command("update lib out") == summary(
+        manuals: 2,
+        size: "155 bytes before, 151 after",
+        fragments: "2, with 2 references",
+        added: "0 manuals, 1 fragment, 2 references",
+      )
+      expect read_file("out/fragments/10000.md") == cool
+    },
+  )
+}
+
 test "the largest old fragment goes first, whatever --min-saving is" with scenarios {
   measure = "Measure between all three phases to see that none is live.\n"
   with_files(
