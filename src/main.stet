@@ -77,8 +77,11 @@ fn extract(manuals: Path, out: Path, options: Options) {
   var source = corpus.read(contents.documents)
   extracted = extraction.extract(edit source, options.min_saving, options.by_section)
   groups = near.find_groups(source, options.similarity)
-  for_editor = [reports.fragment_uses(source, extracted), reports.near_matches(source, groups)]
-  summary = reports.summary(source, extracted, groups)
+  for_editor = [
+    reports.extracted_fragments(source, extracted),
+    reports.near_matches(source, groups),
+  ]
+  summary = reports.extract_summary(source, extracted, groups)
   files = extraction.checked_files(extracted.library, for_editor, contents.documents)
   folders.save_documents(out, files) catch e {
     fail WriteFailed { folder: out.text(), reason: "{e}" }
@@ -152,7 +155,7 @@ fn update(library_folder: Path, out: Path, new_folder: Path?, options: Options) 
   var source = corpus.read(manuals)
   updated = updating.update(before, edit source, options.min_saving, options.by_section)
   groups = near.find_groups(source, options.similarity)
-  for_editor = [reports.library_uses(source, updated), reports.near_matches(source, groups)]
+  for_editor = [reports.updated_fragments(source, updated), reports.near_matches(source, groups)]
   summary = reports.update_summary(source, updated, groups)
   files = extraction.checked_files(updated.library, for_editor, manuals)
   folders.save_documents(out, files) catch e {

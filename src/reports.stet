@@ -1,33 +1,22 @@
 // Writes what an editor reads. Line numbers are those of the original manuals.
 import diff
-import ./corpus { Corpus, Document }
+import ./corpus { Corpus, Document, Passage }
 import ./extraction { Extraction }
 import ./fragments { Use }
+import ./layout { Library }
 import ./markup
 import ./near
 import ./updating { Update }
 
 const places_per_line = 4
 
-pub fn summary(source: Corpus, extracted: Extraction, groups: [near.Group]) -> Text {
-  before = source.manuals.sum(manual => manual.text.size)
-  after = extracted.library.manuals.sum(manual => manual.text.size)
-    + extracted.shared.sum(fragment => fragment.file.size)
+pub fn extract_summary(source: Corpus, extracted: Extraction, groups: [near.Group]) -> Text {
   references = extracted.shared.sum(fragment => fragment.references.size)
-  """
-    Manuals:       {source.manuals.size.with_commas()}
-    Fragments:     {extracted.shared.size.with_commas()}, with {references.with_commas()} references
-    Size:          {before.with_noun("byte")} before, {after.with_commas()} after
-    Near matches:  {groups.size.with_noun("group", "groups")}
-    """
+  totals(source, extracted.library, references, groups)
 }
 
 pub fn update_summary(source: Corpus, updated: Update, groups: [near.Group]) -> Text {
-  (library, made) = (updated.library, updated.changes)
-  before = source.manuals.sum(manual => manual.text.size)
-  after = library.manuals.sum(manual => manual.text.size)
-    + library.files.map((_, file) => file.size).sum()
-  references = updated.uses.sum(uses => uses.size)
+  made = updated.changes
   added = [
     made.added_manuals.with_noun("manual"),
     made.added_fragments.size.with_noun("fragment"),
@@ -35,37 +24,51 @@ pub fn update_summary(source: Corpus, updated: Update, groups: [near.Group]) -> 
   ]
 
   """
-    Manuals:       {source.manuals.size.with_commas()}
-    Fragments:     {library.files.size.with_commas()}, with {references.with_noun("reference")}
-    Size:          {before.with_noun("byte")} before, {after.with_commas()} after
-    Near matches:  {groups.size.with_noun("group")}
+    {totals(source, updated.library, updated.uses.sum(uses => uses.size), groups)}
     Added:         {added.join(", ")}
     Widened:       {made.widened.size.with_noun("fragment")}
     """
 }
 
+// The lines that begin both summaries.
+fn totals(source: Corpus, library: Library, references: Int, groups: [near.Group]) -> Text {
+  before = source.manuals.sum(manual => manual.text.size)
+  after = library.manuals.sum(manual => manual.text.size)
+    + library.files.map((_, file) => file.size).sum()
+  """
+    Manuals:       {source.manuals.size.with_commas()}
+    Fragments:     {library.files.size.with_commas()}, with {references.with_noun("reference")}
+    Size:          {before.with_noun("byte")} before, {after.with_commas()} after
+    Near matches:  {groups.size.with_noun("group")}
+    """
+}
+
+// What fragments.txt says of a fragment that's used. `uses` has each reference, after its place.
+data Usage {
+  blocks: Int,
+  saved: Int,
+  uses: List<(Text, Str)>,
+  is_new: Bool = false,
+  is_widened: Bool = false,
+}
+
 // Says what each fragment saves and where it's used, in the order they were chosen.
-pub fn fragment_uses(source: Corpus, extracted: Extraction) -> Document {
-  sections = extracted.shared.map(fragment => {
-    passage = fragment.passage
-    saved = fragment.saving(source)
-    blocks = passage.length.with_noun("block", "blocks")
-    var text = "Fragment {fragment.name}: {blocks}, saves {saved.with_noun("byte", "bytes")}\n"
-    for at, start in passage.starts {
-      text.add("  {place(source, start, passage.length)}  {fragment.references[at]}\n")
-    }
-
-    text
-  })
-
-  Document { name: "fragments.txt", text: sections.join("\n") }
+pub fn extracted_fragments(source: Corpus, extracted: Extraction) -> Document {
+  fragments_report(extracted.shared.map(fragment => {
+    Passage { starts, length } = fragment.passage
+    uses = List.filled_by(
+      starts.size,
+      at => (place(source, starts[at], length), fragment.references[at][..]),
+    )
+    describe_fragment(fragment.name, Usage { blocks: length, saved: fragment.saving(source), uses })
+  }))
 }
 
 // A reference, with the name of its manual and the passage that it stands for.
 data Placed { manual: Str, use: read Use, passage: Str }
 
 // Says the same of every fragment in an updated library, in order of their names.
-pub fn library_uses(source: Corpus, updated: Update) -> Document {
+pub fn updated_fragments(source: Corpus, updated: Update) -> Document {
   var by_name = Map<Text, List<Placed>>()
   for at, manual in source.manuals {
     for use in updated.uses[at] {
@@ -74,31 +77,45 @@ pub fn library_uses(source: Corpus, updated: Update) -> Document {
     }
   }
 
-  files = updated.library.files
-  sections = files.keys().sorted().map(name => {
-    uses = by_name.get(name) else return "Fragment {name}: unused\n"
-    file = files.get(name) else panic("the name is one of the keys")
-    var text = "Fragment {name}: {worth(file, uses)}"
-    if updated.changes.added_fragments.has(name) { text.add(", new") }
-    if updated.changes.widened.has(name) { text.add(", widened") }
-    text.add("\n")
-    for Placed { manual, use, passage } in uses {
-      text.add("  {lines_of(manual, use.line, use.line + passage.count("\n"))}")
-      text.add("  {use.cut.text.trim_end()}\n")
-    }
-
-    text
-  })
-
-  Document { name: "fragments.txt", text: sections.join("\n") }
+  fragments_report(updated.library.files.keys().sorted().map(name => {
+    copies = by_name.get(name) else return describe_fragment(name, none)
+    describe_fragment(name, usage_after(updated, name, copies))
+  }))
 }
 
 // An old fragment may be used inside a block of a manual, so its blocks are counted by themselves.
-fn worth(file: Str, uses: [Placed]) -> Text {
-  blocks = markup.parse(fragments.file_of(uses[0].passage)) catch _ { panic("the library expands") }
-  saved = uses.sum(placed => placed.passage.size - placed.use.cut.text.size) - file.size
+fn usage_after(updated: Update, name: Str, copies: [Placed]) -> Usage {
+  file = updated.library.files.get(name) else panic("the library has each fragment that it uses")
+  blocks = markup.parse(fragments.file_of(copies[0].passage)) catch _ {
+    panic("the library expands")
+  }
+
+  Usage {
+    blocks: blocks.size,
+    saved: copies.sum(placed => placed.passage.size - placed.use.cut.text.size) - file.size,
+    uses: copies.map(placed => {
+      Placed { manual, use, passage } = placed
+      (lines_of(manual, use.line, use.line + passage.count("\n")), use.cut.text.trim_end())
+    }),
+    is_new: updated.changes.added_fragments.has(name),
+    is_widened: updated.changes.widened.has(name),
+  }
+}
+
+fn fragments_report(descriptions: [Text]) -> Document {
+  Document { name: "fragments.txt", text: descriptions.join("\n") }
+}
+
+fn describe_fragment(name: Str, usage: Usage?) -> Text {
+  var text = "Fragment {name}: "
+  Usage { blocks, saved, uses, is_new, is_widened } = usage else return text + "unused\n"
   verb = if saved < 0 { "costs" } else { "saves" }
-  "{blocks.size.with_noun("block")}, {verb} {saved.abs().with_noun("byte")}"
+  text.add("{blocks.with_noun("block")}, {verb} {saved.abs().with_noun("byte")}")
+  if is_new { text.add(", new") }
+  if is_widened { text.add(", widened") }
+  text.add("\n")
+  for (lines, reference) in uses { text.add("  {lines}  {reference}\n") }
+  text
 }
 
 // Shows the first wording of each group as it is, and each variant as changes to an earlier one.
@@ -108,7 +125,7 @@ pub fn near_matches(source: Corpus, groups: [near.Group]) -> Document {
     first = source.wordings[group.first]
     if index > 0 { text.add("\n") }
     text.add("Near match {index + 1}\n")
-    text.add(wording_section(source, "Wording 1", first, first.text))
+    text.add(describe_wording(source, "Wording 1", first, first.text))
     var numbers = Map.of_pairs([(group.first, 1)])
     for variant in group.variants {
       number = numbers.size + 1
@@ -117,14 +134,14 @@ pub fn near_matches(source: Corpus, groups: [near.Group]) -> Document {
         numbers.get(variant.near) else panic("a variant comes after the wording that it's near")
       wording = source.wordings[variant.wording]
       changed = changes(source.wordings[variant.near].text, wording.text)
-      text.add(wording_section(source, "Wording {number}, against {base}", wording, changed))
+      text.add(describe_wording(source, "Wording {number}, against {base}", wording, changed))
     }
   }
 
   Document { name: "near-matches.txt", text }
 }
 
-fn wording_section(source: Corpus, title: Str, wording: corpus.Wording, shown: Str) -> Text {
+fn describe_wording(source: Corpus, title: Str, wording: corpus.Wording, shown: Str) -> Text {
   kind = source.entries[wording.positions[0]].block.kind
   var text = "  {title} ({kind.title}, {wording.positions.size.with_noun("copy", "copies")})\n"
   for line in shown.lines() {
