@@ -2,11 +2,9 @@
 //
 // A wording may have many readings, one for each copy. They're ruled out together, by the words
 // that they all have, so sixty copies of a block cost little more than one.
+import ./vocabulary { Words }
 
 pub type Percent = Int where 1 <= it <= 100
-
-// A text's words, as numbers. Each repeat of a word counts as another word, so none occurs twice.
-pub type Words = List<Size>
 
 // `is_settled` says that the wording needn't be compared with others that are settled too.
 pub data Readings { all: List<Words>, is_settled: Bool }

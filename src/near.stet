@@ -1,9 +1,9 @@
 // Finds the wordings that are nearly the same. Two are near if a given share of the longer one's
 // words are also in the other, whatever their order, case and punctuation. They're compared twice:
 // with each marked value read as its name, and then with each read as its text, in every copy.
-import unicode
 import ./corpus { Corpus, Wording }
-import ./likeness { Index, Percent, Readings, Words }
+import ./likeness { Index, Percent, Readings }
+import ./vocabulary { Vocabulary }
 
 // A wording, and an earlier one of its group that it's near. Both are indexes into the wordings.
 pub data Variant { wording: Size, near: Size }
@@ -46,59 +46,16 @@ fn commonest_first(wordings: [Wording]) -> List<Size> {
 // Indexes the wordings by their values' names, and by their texts. Two that have no values read the
 // same both ways, so the first index settles them.
 fn indexes_of(source: Corpus, similarity: Percent) -> (Index, Index) {
-  var ids = Map<(Text, Int), Size>()
+  var known = Vocabulary()
   names = source.wordings.map(wording => {
-    Readings { all: [number_words(edit ids, wording.text)], is_settled: false }
+    Readings { all: [known.number_words(wording.text)], is_settled: false }
   })
 
   texts = List.filled_by(names.size, wording => {
     if not source.has_values(wording) { return Readings { ..names[wording], is_settled: true } }
-    all = source.readings(wording).map(text => number_words(edit ids, text))
+    all = source.readings(wording).map(text => known.number_words(text))
     Readings { all, is_settled: false }
   })
 
-  (Index(names, ids.size, similarity), Index(texts, ids.size, similarity))
-}
-
-// `ids` has a number for each word so far, and for each repeat of it in one text.
-fn number_words(edit ids: Map<(Text, Int), Size>, text: Str) -> Words {
-  var own = List<Size>(), repeats = Map<Text, Int>()
-  for word in words_of(text) {
-    edit repeat = repeats.get_or_insert(word, 0)
-    repeat += 1
-    next = ids.size
-    own.push(ids.get_or_insert((word, repeat), next))
-  }
-
-  own
-}
-
-// `wide` is a letter or a digit that's a word by itself, and `letter` includes a mark on one.
-type CharKind = letter | digit | wide | other
-
-fn words_of(text: Str) -> List<Text> {
-  var words = List<Text>(), previous = CharKind.other
-  for c in unicode.name_key(text).chars {
-    kind = kind_of(c, previous)
-    if kind is not :other {
-      if kind is :wide or previous is :wide | :other { words.push("") }
-      words[words.size - 1].push_char(c)
-    }
-
-    previous = kind
-  }
-
-  words
-}
-
-// Chinese and Japanese have no spaces, so each wide letter counts as a word. Korean has them.
-fn kind_of(c: Char, previous: CharKind) -> CharKind {
-  is_letter = unicode.is_letter(c)
-  if not is_letter and not unicode.is_digit(c) {
-    is_mark = unicode.category(c) is :nonspacing_mark | :spacing_mark | :enclosing_mark
-    return if is_mark and previous is :letter { :letter } else { :other }
-  }
-
-  if unicode.char_width(c) == 2 and unicode.script(c) is not :hangul { return :wide }
-  if is_letter { :letter } else { :digit }
+  (Index(names, known.size(), similarity), Index(texts, known.size(), similarity))
 }
