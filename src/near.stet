@@ -11,41 +11,55 @@ pub data Variant { wording: Size, near: Size }
 // Wordings that are linked by being near each other. `first` is the one that the most blocks have.
 pub data Group { first: Size, variants: List<Variant> }
 
+// The two comparisons, and the wordings that they've put into groups so far.
+data Search { by_name: Index, by_text: Index, is_grouped: List<Bool> }
+
 // Every wording that's near another is in exactly one group.
 pub fn find_groups(source: Corpus, similarity: Percent) -> List<Group> {
-  var (by_name, by_text) = indexes_of(source, similarity)
-  var is_grouped = List.filled(source.wordings.size, false), groups = List<Group>()
+  var search = Search(source, similarity), groups = List<Group>()
   for first in commonest_first(source.wordings) {
-    if is_grouped[first] { continue }
-    is_grouped[first] = true
-    var variants = List<Variant>(), waiting = Deque<Size>(), waiting_for_text = Deque<Size>()
-    waiting.push_back(first)
-
-    // Links by name go first, since the report shows values by their names.
-    loop {
-      is_by_name = not waiting.is_empty()
-      near = waiting.pop_front() else waiting_for_text.pop_front() else break
-      if is_by_name { waiting_for_text.push_back(near) }
-      edit index = if is_by_name { by_name } else { by_text }
-      for wording in index.take_near(near, edit is_grouped) {
-        variants.push(Variant { wording, near })
-        waiting.push_back(wording)
-      }
-    }
-
+    if search.is_grouped[first] { continue }
+    variants = search.take_variants(first)
     if not variants.is_empty() { groups.push(Group { first, variants }) }
   }
 
   groups
 }
 
+// Returns every wording that a chain of links leads to from `first`. Each link by text waits until
+// there's no link by name left to follow, since the report shows values by their names.
+fn Search.take_variants(edit self, first: Size) -> List<Variant> {
+  @is_grouped[first] = true
+  var group = Group { first, variants: [] }, tried_by_name = 0, tried_by_text = 0
+  while tried_by_text < group.size() {
+    while tried_by_name < group.size() {
+      group.add_near(tried_by_name, edit @by_name, edit @is_grouped)
+      tried_by_name += 1
+    }
+
+    group.add_near(tried_by_text, edit @by_text, edit @is_grouped)
+    tried_by_text += 1
+  }
+
+  group.variants
+}
+
+fn Group.size(self) -> Int { 1 + @variants.size }
+
+// Adds the wordings that are near one of the group's, and in no group yet. Member 0 is `first`.
+fn Group.add_near(edit self, member: Size, edit index: Index, edit is_grouped: List<Bool>) {
+  near = if member == 0 { @first } else { @variants[member - 1].wording }
+  for wording in index.take_near(near, edit is_grouped) {
+    @variants.push(Variant { wording, near })
+  }
+}
+
 fn commonest_first(wordings: [Wording]) -> List<Size> {
   List.filled_by(wordings.size, at => Size(at)).sorted_by(at => -wordings[at].positions.size)
 }
 
-// Indexes the wordings by their values' names, and by their texts. Two that have no values read the
-// same both ways, so the first index settles them.
-fn indexes_of(source: Corpus, similarity: Percent) -> (Index, Index) {
+// Two wordings that have no values read the same both ways, so the first index settles them.
+fn Search.new(source: Corpus, similarity: Percent) -> Search {
   var known = Vocabulary()
   names = source.wordings.map(wording => {
     Readings { all: [known.number_words(wording.text)], is_settled: false }
@@ -57,5 +71,9 @@ fn indexes_of(source: Corpus, similarity: Percent) -> (Index, Index) {
     Readings { all, is_settled: false }
   })
 
-  (Index(names, known.size(), similarity), Index(texts, known.size(), similarity))
+  Search {
+    by_name: Index(names, known.size(), similarity),
+    by_text: Index(texts, known.size(), similarity),
+    is_grouped: List.filled(source.wordings.size, false),
+  }
 }
