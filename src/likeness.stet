@@ -6,24 +6,40 @@ import ./vocabulary { Words }
 
 pub type Percent = Int where 1 <= it <= 100
 
-// `is_settled` says that the wording needn't be compared with others that are settled too.
-pub data Readings { all: List<Words>, is_settled: Bool }
+// Wordings are indexed twice, by their values' names and then by their texts. Those that have no
+// values read the same both times, so the second index has them in the `compared` pool. They're
+// not compared with each other again, but only with those in the other pool.
+pub type Pool = uncompared | compared
 
-// One reading, or what the `parts` readings that are listed after it have in common. Its words are
-// sorted, and rarer ones have lower numbers. It's indexed by those in `rare`.
-data Entry { sketch: Sketch, words: Words, rare: Words, parts: Size }
+fn may_pair(one: Pool, other: Pool) -> Bool { one is :uncompared or other is :uncompared }
+
+pub data Readings { all: List<Words>, pool: Pool }
+
+// A wording is indexed as a tree of two levels. The root has the words that all its readings have,
+// and each reading is a child of that. If they all have the same words, the root has no children.
+data Tree { root: Size, pool: Pool }
+
+// A node's words are sorted, and rarer ones have lower numbers. It's indexed by those in `rare`.
+data Node { sketch: Sketch, words: Words, rare: Words, children: Span = Span {} }
+
+// The nodes at `start..end` of the index's list.
+data Span { start: Size = 0, end: Size = 0 }
+
+fn Span.is_empty(self) -> Bool { @start == @end }
 
 // What's needed to rule out most pairs without reading their words. Each word sets one bit. `size`
-// is that of the entry's longest reading, which has `varying` words that the entry lacks.
-data Sketch { wording: Size, entry: Size, size: Size, varying: Size, bits: [u64; 2] }
+// is that of the node's longest reading, which has `varying` words that the node lacks.
+data Sketch { wording: Size, node: Size, size: Size, varying: Size, bits: [u64; 2] }
 
-// `firsts` has each wording's first entry. `by_rare_word` keeps the settled wordings apart.
+// Each pool is listed apart, so that a search can pass over a whole one.
+data RareWord { word: Size, pool: Pool }
+
+// `trees` has one for each wording. `compared_with` has the last node that each was compared with.
 pub type Index {
   similarity: Percent,
-  entries: List<Entry> = [],
-  firsts: List<Size> = [],
-  is_settled: List<Bool> = [],
-  by_rare_word: Map<(Size, Bool), List<Sketch>> = Map(),
+  trees: List<Tree> = [],
+  nodes: List<Node> = [],
+  by_rare_word: Map<RareWord, List<Sketch>> = Map(),
   compared_with: List<Size?> = [],
 }
 
@@ -34,7 +50,7 @@ pub fn Index.new(take wordings: List<Readings>, word_count: Size, similarity: Pe
   for readings in take wordings {
     index.add_wording(
       readings.all.map(words => words.map(word => ranks[word]).sorted()),
-      readings.is_settled,
+      readings.pool,
     )
   }
 
@@ -61,33 +77,35 @@ fn ranks_by_rarity(wordings: [Readings], word_count: Size) -> List<Size> {
 }
 
 // A rare word that all the readings have is indexed once, and any other for each reading.
-fn Index.add_wording(edit self, take readings: List<Words>, is_settled: Bool) {
-  @firsts.push(@entries.size)
-  @is_settled.push(is_settled)
+fn Index.add_wording(edit self, take readings: List<Words>, pool: Pool) {
+  root = @nodes.size
+  @trees.push(Tree { root, pool })
   common = readings[0].filter(word => readings[1..].all(words => has_word(words, word)))
   rare =
     common.filter(word => readings.any(words => has_word(rare_words(words, @similarity), word)))
   size = readings.map(words => words.size).max() else panic("a wording has a reading")
-  parts = if size == common.size { 0 } else { readings.size }
-  @add_entry(common, rare, size, parts)
-  for words in readings[..parts] {
+  @add_node(common, rare, size)
+  if size == common.size { return }
+  for words in readings {
     own_rare = rare_words(words, @similarity).filter(word => not has_word(common, word))
-    @add_entry(words, own_rare, words.size, 0)
+    @add_node(words, own_rare, words.size)
   }
+
+  @nodes[root].children = Span { start: root + 1, end: @nodes.size }
 }
 
-// Adds an entry to the last wording.
-fn Index.add_entry(edit self, take words: Words, take rare: Words, size: Size, parts: Size) {
+// Adds a node to the last wording.
+fn Index.add_node(edit self, take words: Words, take rare: Words, size: Size) {
   var bits: [u64; 2] = [0, 0]
   for word in words { bits[word % 2] |= u64(1) << (word / 2 % 64) }
 
-  wording = @firsts.size - 1
-  sketch = Sketch { wording, entry: @entries.size, size, varying: size - words.size, bits }
+  wording = @trees.size - 1
+  sketch = Sketch { wording, node: @nodes.size, size, varying: size - words.size, bits }
   for word in rare {
-    @by_rare_word.get_or_insert((word, @is_settled[wording]), []).push(sketch)
+    @by_rare_word.get_or_insert(RareWord { word, pool: @trees[wording].pool }, []).push(sketch)
   }
 
-  @entries.push(Entry { sketch, words, rare, parts })
+  @nodes.push(Node { sketch, words, rare })
   @compared_with.push(none)
 }
 
@@ -96,25 +114,28 @@ fn Index.add_entry(edit self, take words: Words, take rare: Words, size: Size, p
 pub fn Index.take_near(edit self, wording: Size, edit is_taken: List<Bool>) -> List<Size> {
   require is_taken[wording]
 
-  var found = List<Size>()
-  first = @firsts[wording]
-  for at in first..=first + @entries[first].parts {
-    own = @entries[at].sketch
-    for word in @entries[at].rare {
-      for are_settled in [false, true] {
-        if are_settled and @is_settled[wording] { continue }
-        edit others = @by_rare_word.get((word, are_settled)) else continue
-        others.retain(other => not is_taken[other.wording])
-        for other in others {
-          if not may_be_near(own, other, @similarity) { continue }
-          if replace(edit @compared_with[other.entry], at) == at { continue }
-          if is_taken[other.wording] or not are_near(@entries, at, other.entry, @similarity) {
-            continue
-          }
+  root = @trees[wording].root
+  var found = @take_near_node(root, edit is_taken)
+  children = @nodes[root].children
+  for child in children.start..children.end { found.append(@take_near_node(child, edit is_taken)) }
+  found
+}
 
-          is_taken[other.wording] = true
-          found.push(other.wording)
-        }
+// Takes the near wordings that share one of this node's rare words.
+fn Index.take_near_node(edit self, at: Size, edit is_taken: List<Bool>) -> List<Size> {
+  var found = List<Size>()
+  own = @nodes[at].sketch
+  for word in @nodes[at].rare {
+    for pool in Pool.all {
+      if not may_pair(@trees[own.wording].pool, pool) { continue }
+      edit others = @by_rare_word.get(RareWord { word, pool }) else continue
+      others.retain(other => not is_taken[other.wording])
+      for other in others {
+        if not may_be_near(own, other, @similarity) { continue }
+        if replace(edit @compared_with[other.node], at) == at { continue }
+        if is_taken[other.wording] or not are_near(@nodes, at, other.node, @similarity) { continue }
+        is_taken[other.wording] = true
+        found.push(other.wording)
       }
     }
   }
@@ -143,25 +164,30 @@ fn may_be_near(one: Sketch, other: Sketch, similarity: Percent) -> Bool {
     <= one.size + other.size - 2 * words_needed(max(one.size, other.size), similarity)
 }
 
-// Says whether any reading of one entry is near any of another's. At best, all their varying words
+// Says whether any reading of one node is near any of another's. At best, all their varying words
 // would match. A shorter reading needs fewer words, but has at least that many fewer to offer.
-fn are_near(entries: [Entry], at: Size, other_at: Size, similarity: Percent) -> Bool {
-  (one, other) = (entries[at], entries[other_at])
+fn are_near(nodes: [Node], at: Size, other_at: Size, similarity: Percent) -> Bool {
+  (one, other) = (nodes[at], nodes[other_at])
   needed = words_needed(max(one.sketch.size, other.sketch.size), similarity)
-  if not share(one.words, other.words, needed - one.sketch.varying - other.sketch.varying) {
+  if not have_in_common(
+    one.words,
+    other.words,
+    needed - one.sketch.varying - other.sketch.varying,
+  ) {
     return false
   }
 
-  if one.parts == 0 and other.parts == 0 { return needed > 0 }
-  (whole, rest) = if one.parts > 0 { (at, other_at) } else { (other_at, at) }
-  entries[whole + 1..whole + 1 + entries[whole].parts].any(part => {
-    may_be_near(part.sketch, entries[rest].sketch, similarity)
-      and are_near(entries, part.sketch.entry, rest, similarity)
+  if one.children.is_empty() and other.children.is_empty() { return needed > 0 }
+  (parent, rest) = if one.children.is_empty() { (other_at, at) } else { (at, other_at) }
+  children = nodes[parent].children
+  nodes[children.start..children.end].any(child => {
+    may_be_near(child.sketch, nodes[rest].sketch, similarity)
+      and are_near(nodes, child.sketch.node, rest, similarity)
   })
 }
 
 // Says whether two sorted lists have at least `count` words in common.
-fn share(one: [Size], other: [Size], count: Int) -> Bool {
+fn have_in_common(one: [Size], other: [Size], count: Int) -> Bool {
   var needed = count, i = 0, j = 0
   while needed > 0 {
     if one.size - i < needed or other.size - j < needed { return false }

@@ -58,17 +58,16 @@ fn commonest_first(wordings: [Wording]) -> List<Size> {
   List.filled_by(wordings.size, at => Size(at)).sorted_by(at => -wordings[at].positions.size)
 }
 
-// Two wordings that have no values read the same both ways, so the first index settles them.
 fn Search.new(source: Corpus, similarity: Percent) -> Search {
   var known = Vocabulary()
   names = source.wordings.map(wording => {
-    Readings { all: [known.number_words(wording.text)], is_settled: false }
+    Readings { all: [known.number_words(wording.text)], pool: :uncompared }
   })
 
   texts = List.filled_by(names.size, wording => {
-    if not source.has_values(wording) { return Readings { ..names[wording], is_settled: true } }
+    if not source.has_values(wording) { return Readings { ..names[wording], pool: :compared } }
     all = source.readings(wording).map(text => known.number_words(text))
-    Readings { all, is_settled: false }
+    Readings { all, pool: :uncompared }
   })
 
   Search {
