@@ -1,6 +1,6 @@
 // Lays the blocks of all the manuals end to end, and numbers what has to be compared. A block's
 // position is its index in that list.
-import ./fragments
+import ./keywords
 import ./marks
 import ./markup
 import ./parameters
@@ -73,7 +73,7 @@ spec fn lists_positions(wordings: [Wording], entries: [Entry]) -> Bool {
 
 // Says whether a manual is fit for a reader: no reference, no parameter and nothing left open.
 pub spec fn is_finished(text: [u8]) -> Bool {
-  fragments.has_no_keyword(text)
+  keywords.has_no_keyword(text)
     and marks.has_no_parameter(text)
     and markup.leaves_nothing_open(text)
 }
@@ -88,7 +88,7 @@ pub Invalid is Shown {
 pub fn read(manuals: [Document]) -> Corpus {
   claim if succeeds { result.manuals == manuals }
   claim if succeeds {
-    every manual in manuals { fragments.has_no_keyword(manual.text) }
+    every manual in manuals { keywords.has_no_keyword(manual.text) }
   }
 
   var entries = List<Entry>(), wordings = List<Wording>(), values = List<Value>()
@@ -169,15 +169,10 @@ fn blocks_of(manual: Document) -> List<markup.Block> {
 
 // A reference that was already there couldn't be told from a new one.
 fn refuse_references(manual: Document) {
-  claim succeeds == fragments.has_no_keyword(manual.text)
+  claim succeeds == keywords.has_no_keyword(manual.text)
 
-  (at, problem) = fragments.find_keyword(manual.text) else return
-  var mistake = invalid_at(manual, at, problem.message())
-  if fragments.find_reference(manual.text) == mistake.line {
-    mistake.message = "this line already refers to a fragment, so expand the manual first"
-  }
-
-  fail mistake
+  (at, kind) = keywords.find(manual.text) else return
+  fail invalid_at(manual, at, kind.message)
 }
 
 // A parameter is refused too, since a fragment that held it would fill it in.

@@ -4,11 +4,12 @@
 // the fragment, `{{torque}}` stands for the first value of that name, and `{{torque#2}}` for the
 // second.
 import ./edits { Edit }
+import ./keywords
 import ./marks
 import ./markup { byte_order_mark }
 
-pub const keyword = "@fragment "
-const indent_bytes = ascii_set(" \t\r\u{c}")
+pub const keyword = "@fragment"
+pub const reference_prefix = "{keyword} "
 
 // A name that a reference can give.
 pub type Name = Text where is_name(it)
@@ -17,8 +18,7 @@ pub fn is_name(name: [u8]) -> Bool { name.size > 0 and name.all(c => marks.name_
 
 pub type Problem =
   | bad_reference
-  | misplaced_keyword
-  | mistyped_reference
+  | stray_keyword(keywords.Kind)
   | unknown_fragment(name: Text)
   | bad_fragment(name: Text)
   | badly_nested(name: Text, mistake: markup.Invalid)
@@ -29,10 +29,7 @@ pub type Problem =
 pub fn Problem.message(self) -> Text {
   match self {
     :bad_reference => "a reference has to be a fragment's name, followed only by marked values"
-    :misplaced_keyword =>
-      "@fragment may only be the start of a reference, at the beginning of its line"
-    :mistyped_reference =>
-      "a line that begins with @fragment has to be a reference, as in @fragment 0001"
+    :stray_keyword(kind) => kind.message
     :unknown_fragment(name) => "there's no fragment {name}"
     :bad_fragment(name) => "fragment {name} has a marked value that isn't closed"
     :badly_nested(name, mistake) =>
@@ -61,41 +58,7 @@ pub fn Labels.next(edit self, name: Str) -> Text {
 }
 
 pub spec fn is_reference_line(text: [u8]) -> Bool {
-  text.starts_with(keyword) and not text.has('\n')
-}
-
-// Says whether a text has nothing that is, or was meant to be, a reference.
-pub spec fn has_no_keyword(text: [u8]) -> Bool {
-  every at in 0..text.size { not is_keyword_at(text, at) }
-}
-
-spec fn is_keyword_at(text: [u8], at: Int) -> Bool {
-  is_word_at(text, at) or leads_line_at(text, at)
-}
-
-spec fn is_word_at(text: [u8], at: Int) -> Bool {
-  end = at + "@fragment".size
-  appears_at(text, "@fragment", at)
-    and (end == text.size or text[end] is ' ' | '\t' | '\n' or appears_at(text, "\r\n", end))
-}
-
-// Says whether the keyword is here in any capitals, with at most an indent before it on its line.
-spec fn leads_line_at(text: [u8], at: Int) -> Bool {
-  0 <= at < text.size
-    and text[at..].starts_with_no_case_ascii("@fragment")
-    and follows_indent(text, at)
-}
-
-spec fn follows_indent(text: [u8], at: Int) -> Bool {
-  at <= text.size and any start in 0..at + 1 {
-    (start == 0 or text[start - 1] == '\n' or text[..start] == "\u{feff}")
-      and is_indent(text, start, at)
-  }
-}
-
-spec fn is_indent(text: [u8], start: Int, end: Int) -> Bool {
-  0 <= start <= end <= text.size
-    and every at in start..end { text[at] is ' ' | '\t' | '\r' | '\u{c}' }
+  text.starts_with(reference_prefix) and not text.has('\n')
 }
 
 pub fn reference(name: Str, values: [Str]) -> Text {
@@ -103,7 +66,7 @@ pub fn reference(name: Str, values: [Str]) -> Text {
   claim is_reference_line(result)
   claim if is_name(name) { names(result, name) }
 
-  var line = "{keyword}{name}"
+  var line = "{reference_prefix}{name}"
   for value in values { line.add(" {value}") }
   line
 }
@@ -136,50 +99,7 @@ spec fn is_ended(body: [u8], text: [u8]) -> Bool {
   text == body or text == body + "\n" or text == body + "\r\n"
 }
 
-// Finds the first "@fragment" from `start` on that's followed by a space, a tab or the end of its
-// line, or that begins a line in any capitals. Returns where it is, and what's wrong with it if
-// it's no reference.
-pub fn find_keyword(text: [u8], start: Size = 0) -> (Size, Problem)? {
-  claim if result is some((at, _)) {
-    start <= at < text.size and is_keyword_at(text, at)
-  } else {
-    every at in start..text.size { not is_keyword_at(text, at) }
-  }
-
-  word = "@fragment"
-  var from = start
-  while text[from..].find('@') is some(distance) {
-    at = from + distance
-    if text[at..].strip_prefix(word) is some(rest)
-        and (rest.first() is none | some(' ' | '\t' | '\n') or rest.starts_with("\r\n")) {
-      return (at, :misplaced_keyword)
-    }
-
-    if text[at..].starts_with_no_case_ascii(word) and is_first_on_line(text, at) {
-      return (at, :mistyped_reference)
-    }
-
-    from = at + 1
-  }
-
-  none
-}
-
-// Says whether there's at most an indent before this byte on its line.
-fn is_first_on_line(text: [u8], at: Size) -> Bool {
-  claim result == follows_indent(text, at)
-
-  above = text[..at].trim_end_chars(indent_bytes)
-  above.is_empty() or above.ends_with("\n") or above == byte_order_mark
-}
-
-// Returns the number of the first line that's a reference.
-pub fn find_reference(text: Str) -> Int? {
-  index = try markup.lines(text).find_where(line => is_reference(text[line.start..line.end]))
-  index + 1
-}
-
-fn is_reference(line: Str) -> Bool { line.starts_with(keyword) }
+fn is_reference(line: Str) -> Bool { line.starts_with(reference_prefix) }
 
 // Says whether a passage is a fragment's body with marked values in place of parameters, and with
 // nothing else changed.
@@ -204,8 +124,8 @@ spec fn expands(manual: [u8], files: Map<Text, Text>, change: Edit) -> Bool {
 }
 
 pub spec fn names(line: [u8], name: [u8]) -> Bool {
-  line.starts_with(keyword)
-    and name == line[keyword.size..line.skip(keyword.size, marks.name_bytes)]
+  line.starts_with(reference_prefix)
+    and name == line[reference_prefix.size..line.skip(reference_prefix.size, marks.name_bytes)]
 }
 
 // Says whether `whole` is the manual with references expanded, and with nothing else changed.
@@ -232,9 +152,9 @@ fn passages_for(manual: Str, files: Map<Text, Text>) -> List<Edit> {
   var passages = List<Edit>()
   for index, line in markup.lines(manual) {
     content = manual[line.start..line.end]
-    after_keyword = line.start + if is_reference(content) { keyword.size } else { 0 }
-    if find_keyword(manual[..line.end], after_keyword) is some((_, problem)) {
-      fail Invalid { line: index + 1, problem }
+    after_prefix = line.start + if is_reference(content) { reference_prefix.size } else { 0 }
+    if keywords.find(manual[..line.end], after_prefix) is some((_, kind)) {
+      fail Invalid { line: index + 1, problem: :stray_keyword(kind) }
     }
 
     if not is_reference(content) { continue }
@@ -268,7 +188,7 @@ pub fn uses_in(manual: Str, files: Map<Text, Text>) -> List<Use> {
     invariant uses.map(use => use.cut) == cuts[..at]
 
     line += manual[done..passages[at].start].count("\n")
-    name = cut.text[keyword.size..cut.text.skip(keyword.size, marks.name_bytes)]
+    name = cut.text[reference_prefix.size..cut.text.skip(reference_prefix.size, marks.name_bytes)]
     uses.push(Use { name, cut, line })
     line += passages[at].text.count("\n")
     done = passages[at].end
@@ -295,13 +215,13 @@ pub fn source_line(manual: Str, files: Map<Text, Text>, expanded_line: Int) -> I
 }
 
 fn parse_reference(line: Str) -> Reference {
-  claim if succeeds and line.starts_with(keyword) { names(line, result.name) }
+  claim if succeeds and line.starts_with(reference_prefix) { names(line, result.name) }
   claim if succeeds {
     every _, value in result.arguments { marks.is_value(value) }
   }
 
-  var done = line.skip(keyword.size, marks.name_bytes)
-  name = line[keyword.size..done]
+  var done = line.skip(reference_prefix.size, marks.name_bytes)
+  name = line[reference_prefix.size..done]
   found = marks.find_all(line) catch _ { fail Problem.bad_reference }
   var arguments = Map<Text, Str>(), labels = Labels {}
   for mark in found {
@@ -325,7 +245,7 @@ fn fill(call: Reference, files: Map<Text, Text>) -> Text {
 
   name = call.name
   file = files.get(name) else fail Problem.unknown_fragment(name)
-  if find_keyword(file) is not none { fail Problem.nested_reference(name) }
+  if keywords.find(file) is not none { fail Problem.nested_reference(name) }
   body = body_of(file)
   found = marks.find_all(body) catch _ { fail Problem.bad_fragment(name) }
   var used = Set<Text>(), fillings = List<Edit>()

@@ -34,7 +34,7 @@ test refusal {
   `bolts and {{nm:4}}`         => :bad_reference
   `bolts {{nm}}`               => :bad_reference
   `bolts {{nm:4`               => :bad_reference
-  "plain @fragment plain"      => :misplaced_keyword
+  "plain @fragment plain"      => :stray_keyword(:misplaced)
   "gone"                       => :unknown_fragment("gone")
   "open"                       => :bad_fragment("open")
   "nested"                     => :nested_reference("nested")
@@ -43,7 +43,7 @@ test refusal {
   `plain {{nm:4}}`             => :unused_value("plain", "nm")
 }
 
-expect expanded("a\n@fragments") fails Invalid { line: 2, problem: :mistyped_reference }
+expect expanded("a\n@fragments") fails Invalid { line: 2, problem: :stray_keyword(:mistyped) }
 
 test "a fragment's file gives back its passage, however that begins and ends" (middle: Text) {
   body = each("", "\u{feff}") + middle + each("", "\r", "\n", "\r\n")
@@ -51,8 +51,6 @@ test "a fragment's file gives back its passage, however that begins and ends" (m
 }
 
 expect reference("bolts", [`{{nm:4}}`, `{{nm:6}}`]) == `@fragment bolts {{nm:4}} {{nm:6}}`
-expect find_reference("a\n\n@fragment x") == 3
-expect find_reference(" @fragment x") is none
 
 test "each use says where its passage is in the whole manual" {
   files: Map<Text, Text> = Map.of_pairs([("steps", "One.\n\nTwo \{\{a}}.\n"), ("empty", "")])

@@ -10,7 +10,7 @@ import ./fragments
 import ./parameters
 import ./rewrite
 
-const reference_size = fragments.keyword.size + rewrite.name_digits
+const reference_size = fragments.reference_prefix.size + rewrite.name_digits
 const braces_size = 4
 
 // The saving of the passage that was last measured. A search lengthens a passage by a block at a
