@@ -1,6 +1,7 @@
 // Puts the steps together: from manuals to a library of fragments and references, and back.
 import big
 import ./corpus { Corpus, Document }
+import ./expansion
 import ./fragments
 import ./layout { Library }
 import ./rewrite { Fragment }
@@ -102,7 +103,7 @@ pub fn expands_to(files: [Document], originals: [Document]) -> Bool {
 pub spec fn are_expansions(library: Library, whole: [Document]) -> Bool {
   whole.size == library.manuals.size and every at, manual in library.manuals {
     whole[at].name == manual.name
-      and fragments.is_expansion(manual.text, library.files, whole[at].text)
+      and expansion.is_expansion(manual.text, library.files, whole[at].text)
   }
 }
 
@@ -113,7 +114,7 @@ pub fn expand(library: Library) -> List<Document> {
   }
 
   library.manuals.map(manual => {
-    text = fragments.expand(manual.text, library.files) catch e {
+    text = expansion.expand(manual.text, library.files) catch e {
       fail corpus.Invalid { manual: manual.name, line: e.line, message: e.problem.message() }
     }
 
@@ -121,7 +122,7 @@ pub fn expand(library: Library) -> List<Document> {
     corpus.check(whole) catch e {
       // If the manual leaves a listing open, a fragment's fence may close it and take the blame.
       corpus.check_nesting(manual)
-      fail corpus.Invalid { ..e, line: fragments.source_line(manual.text, library.files, e.line) }
+      fail corpus.Invalid { ..e, line: expansion.source_line(manual.text, library.files, e.line) }
     }
 
     whole

@@ -1,10 +1,8 @@
-// The format of fragments and of references to them, and how references are expanded.
+// The format of fragments and of references to them.
 //
 // A reference is a line such as `@fragment 0001 {{model:EX-200}} {{torque:45}} {{torque:60}}`. In
 // the fragment, `{{torque}}` stands for the first value of that name, and `{{torque#2}}` for the
 // second.
-import ./edits { Edit }
-import ./keywords
 import ./marks
 import ./markup { byte_order_mark }
 
@@ -16,35 +14,8 @@ pub type Name = Text where is_name(it)
 
 pub fn is_name(name: [u8]) -> Bool { name.size > 0 and name.all(c => marks.name_bytes.has(c)) }
 
-pub type Problem =
-  | bad_reference
-  | stray_keyword(keywords.Kind)
-  | unknown_fragment(name: Text)
-  | bad_fragment(name: Text)
-  | badly_nested(name: Text, mistake: markup.Invalid)
-  | nested_reference(name: Text)
-  | missing_value(name: Text, label: Text)
-  | unused_value(name: Text, label: Text)
-
-pub fn Problem.message(self) -> Text {
-  match self {
-    :bad_reference => "a reference has to be a fragment's name, followed only by marked values"
-    :stray_keyword(kind) => kind.message
-    :unknown_fragment(name) => "there's no fragment {name}"
-    :bad_fragment(name) => "fragment {name} has a marked value that isn't closed"
-    :badly_nested(name, mistake) =>
-      "fragment {name}, line {mistake.line}: {mistake.problem.message}"
-    :nested_reference(name) =>
-      "fragment {name} refers to another fragment, or has a stray @fragment"
-    :missing_value(name, label) => "fragment {name} needs a value for {marks.parameter(label)}"
-    :unused_value(name, label) => "fragment {name} has no parameter {marks.parameter(label)}"
-  }
-}
-
-pub data Invalid { line: Int, problem: Problem }
-
 // `arguments` maps each parameter's label to its marked value, with the braces.
-data Reference { name: Str, arguments: Map<Text, Str> }
+pub data Reference { name: Str, arguments: Map<Text, Str> }
 
 // Gives each parameter of a fragment its label, when it's asked in their order.
 pub data Labels { uses: Map<Text, Int> = Map() }
@@ -61,6 +32,11 @@ pub spec fn is_reference_line(text: [u8]) -> Bool {
   text.starts_with(reference_prefix) and not text.has('\n')
 }
 
+pub spec fn names(line: [u8], name: [u8]) -> Bool {
+  line.starts_with(reference_prefix)
+    and name == line[reference_prefix.size..line.skip(reference_prefix.size, marks.name_bytes)]
+}
+
 pub fn reference(name: Str, values: [Str]) -> Text {
   proved require not name.has('\n') and every value in values { not value.has('\n') }
   claim is_reference_line(result)
@@ -69,6 +45,30 @@ pub fn reference(name: Str, values: [Str]) -> Text {
   var line = "{reference_prefix}{name}"
   for value in values { line.add(" {value}") }
   line
+}
+
+pub fn is_reference(line: Str) -> Bool { line.starts_with(reference_prefix) }
+
+// Returns none unless the name is followed only by marked values.
+pub fn parse_reference(line: Str) -> Reference? {
+  claim if result is some(call) and line.starts_with(reference_prefix) { names(line, call.name) }
+  claim if result is some(call) {
+    every _, value in call.arguments { marks.is_value(value) }
+  }
+
+  var done = line.skip(reference_prefix.size, marks.name_bytes)
+  name = line[reference_prefix.size..done]
+  found = marks.find_all(line) catch _ { return none }
+  var arguments = Map<Text, Str>(), labels = Labels {}
+  for mark in found {
+    if mark.kind is :parameter or not line[done..mark.start].is_blank() { return none }
+
+    arguments[labels.next(mark.label)] = line[mark.start..mark.end]
+    done = mark.end
+  }
+
+  if name.is_empty() or not line[done..].is_blank() { return none }
+  Reference { name, arguments }
 }
 
 // A fragment's file ends with one line ending that isn't part of the passage. Where the passage
@@ -97,174 +97,4 @@ pub spec fn is_file_of(body: [u8], file: [u8]) -> Bool {
 
 spec fn is_ended(body: [u8], text: [u8]) -> Bool {
   text == body or text == body + "\n" or text == body + "\r\n"
-}
-
-fn is_reference(line: Str) -> Bool { line.starts_with(reference_prefix) }
-
-// Says whether a passage is a fragment's body with marked values in place of parameters, and with
-// nothing else changed.
-spec fn is_filled_in(body: [u8], passage: [u8]) -> Bool {
-  any fillings: List<Edit> {
-    edits.turn(fillings, body, passage) and every filling in fillings { fills(body, filling) }
-  }
-}
-
-spec fn fills(body: [u8], change: Edit) -> Bool {
-  change.end <= body.size
-    and marks.is_parameter(body[change.start..change.end])
-    and marks.is_value(change.text)
-}
-
-// Says whether an edit replaces one line, a reference, with the fragment that it names, filled in.
-spec fn expands(manual: [u8], files: Map<Text, Text>, change: Edit) -> Bool {
-  markup.is_whole_line(manual, markup.Line { start: change.start, end: change.end })
-    and any name, file in files {
-      names(manual[change.start..change.end], name) and is_filled_in(body_of(file), change.text)
-    }
-}
-
-pub spec fn names(line: [u8], name: [u8]) -> Bool {
-  line.starts_with(reference_prefix)
-    and name == line[reference_prefix.size..line.skip(reference_prefix.size, marks.name_bytes)]
-}
-
-// Says whether `whole` is the manual with references expanded, and with nothing else changed.
-pub spec fn is_expansion(manual: [u8], files: Map<Text, Text>, whole: [u8]) -> Bool {
-  any passages: List<Edit> {
-    edits.turn(passages, manual, whole)
-      and every passage in passages { expands(manual, files, passage) }
-  }
-}
-
-// Replaces each reference in a manual. `files` maps each fragment's name to its file's text.
-pub fn expand(manual: Str, files: Map<Text, Text>) -> Text {
-  claim if succeeds { is_expansion(manual, files, result) }
-
-  edits.apply(manual, passages_for(manual, files))
-}
-
-// Returns an edit for each reference, which puts its passage in its place.
-fn passages_for(manual: Str, files: Map<Text, Text>) -> List<Edit> {
-  claim if succeeds {
-    every passage in result { expands(manual, files, passage) }
-  }
-
-  var passages = List<Edit>()
-  for index, line in markup.lines(manual) {
-    content = manual[line.start..line.end]
-    after_prefix = line.start + if is_reference(content) { reference_prefix.size } else { 0 }
-    if keywords.find(manual[..line.end], after_prefix) is some((_, kind)) {
-      fail Invalid { line: index + 1, problem: :stray_keyword(kind) }
-    }
-
-    if not is_reference(content) { continue }
-    text = fill(parse_reference(content), files) catch problem {
-      fail Invalid { line: index + 1, problem }
-    }
-
-    passages.push(Edit { start: line.start, end: line.end, text })
-  }
-
-  passages
-}
-
-// A reference to the fragment `name`. Its `cut` puts the reference back in the whole manual, in
-// place of the passage that it stands for, which begins on `line`.
-pub data Use { name: Text, cut: Edit, line: Int }
-
-// Returns a manual's references, from the top down. The manual has to expand.
-pub fn uses_in(manual: Str, files: Map<Text, Text>) -> List<Use> {
-  claim every use in result { names(use.cut.text, use.name) }
-
-  // Putting them back gives the manual again, so none is missed.
-  claim if expand(manual, files) returns whole {
-    edits.turn(result.map(use => use.cut), whole, manual)
-  }
-
-  passages = passages_for(manual, files) catch _ { panic("the manual expands") }
-  cuts = edits.undoing(manual, passages)
-  var uses = List<Use>(), done = 0, line = 1
-  for at, cut in cuts {
-    invariant uses.map(use => use.cut) == cuts[..at]
-
-    line += manual[done..passages[at].start].count("\n")
-    name = cut.text[reference_prefix.size..cut.text.skip(reference_prefix.size, marks.name_bytes)]
-    uses.push(Use { name, cut, line })
-    line += passages[at].text.count("\n")
-    done = passages[at].end
-  }
-
-  uses
-}
-
-// Returns the line of a manual that a line of its expansion came from. The manual has to expand.
-pub fn source_line(manual: Str, files: Map<Text, Text>, expanded_line: Int) -> Int {
-  var lines_made = 0
-  for index, line in markup.lines(manual) {
-    content = manual[line.start..line.end]
-    lines_made += 1
-    if is_reference(content) {
-      passage = fill(parse_reference(content), files) catch _ { panic("the manual expands") }
-      lines_made += passage.count("\n")
-    }
-
-    if lines_made >= expanded_line { return index + 1 }
-  }
-
-  panic("every line of the expansion comes from the manual")
-}
-
-fn parse_reference(line: Str) -> Reference {
-  claim if succeeds and line.starts_with(reference_prefix) { names(line, result.name) }
-  claim if succeeds {
-    every _, value in result.arguments { marks.is_value(value) }
-  }
-
-  var done = line.skip(reference_prefix.size, marks.name_bytes)
-  name = line[reference_prefix.size..done]
-  found = marks.find_all(line) catch _ { fail Problem.bad_reference }
-  var arguments = Map<Text, Str>(), labels = Labels {}
-  for mark in found {
-    if mark.kind is :parameter or not line[done..mark.start].is_blank() {
-      fail Problem.bad_reference
-    }
-
-    arguments[labels.next(mark.label)] = line[mark.start..mark.end]
-    done = mark.end
-  }
-
-  if name.is_empty() or not line[done..].is_blank() { fail Problem.bad_reference }
-  Reference { name, arguments }
-}
-
-fn fill(call: Reference, files: Map<Text, Text>) -> Text {
-  proved require every _, value in call.arguments { marks.is_value(value) }
-  claim if succeeds {
-    files.get(call.name) is some(file) and is_filled_in(body_of(file), result)
-  }
-
-  name = call.name
-  file = files.get(name) else fail Problem.unknown_fragment(name)
-  if keywords.find(file) is not none { fail Problem.nested_reference(name) }
-  body = body_of(file)
-  found = marks.find_all(body) catch _ { fail Problem.bad_fragment(name) }
-  var used = Set<Text>(), fillings = List<Edit>()
-  for mark in found {
-    invariant every filling in fillings { fills(body, filling) }
-
-    if mark.kind is :value { continue }
-    used.add(mark.label)
-    text = call.arguments.get(mark.label) else fail Problem.missing_value(name, mark.label)
-    fillings.push(Edit { start: mark.start, end: mark.end, text })
-  }
-
-  for label, _ in call.arguments {
-    if not used.has(label) { fail Problem.unused_value(name, label) }
-  }
-
-  // The passage is checked once it's filled in, since a backtick in a value can stop its line from
-  // being a fence. It's checked as a file, so that a byte-order mark isn't dropped from it.
-  passage = edits.apply(body, fillings)
-  markup.check(file_of(passage)) catch mistake { fail Problem.badly_nested(name, mistake) }
-  passage
 }

@@ -1,63 +1,6 @@
-fn expanded(manual: Str) -> Text {
-  expand(manual, Map.of_pairs([
-    ("plain", "One.\n\nTwo.\n"),
-    ("bolts", `{{nm}} then {{nm#2}} on {{model}} at {{volts:24}}, and {{nm}} again.` + "\n"),
-    ("open", `{{nm:4`),
-    ("nested", "a\n@fragment plain\n"),
-    ("marked", "\u{feff}@fragment plain\n"),
-  ]))
-}
-
-test expanded {
-  "a\r\n@fragment plain\r\nb"                     => "a\r\nOne.\n\nTwo.\r\nb"
-  "\u{feff}@fragment plain "                      => "\u{feff}One.\n\nTwo."
-  "help@fragment.example\nNo @fragments"          => "help@fragment.example\nNo @fragments"
-  "```\n@fragment plain\n```"                     => "```\nOne.\n\nTwo.\n```"
-  `@fragment bolts {{nm:4}} {{model:A}} {{nm:6}}` =>
-    `{{nm:4}} then {{nm:6}} on {{model:A}} at {{volts:24}}, and {{nm:4}} again.`
-}
-
-fn refusal(reference_text: Str) -> Problem? {
-  _ = expanded("a\n@fragment {reference_text}") catch e {
-    expect e.line == 2
-    return e.problem
-  }
-
-  none
-}
-
-test refusal {
-  ""                           => :bad_reference
-  "../plain"                   => :bad_reference
-  "@Fragment"                  => :bad_reference
-  "plain words"                => :bad_reference
-  `bolts and {{nm:4}}`         => :bad_reference
-  `bolts {{nm}}`               => :bad_reference
-  `bolts {{nm:4`               => :bad_reference
-  "plain @fragment plain"      => :stray_keyword(:misplaced)
-  "gone"                       => :unknown_fragment("gone")
-  "open"                       => :bad_fragment("open")
-  "nested"                     => :nested_reference("nested")
-  "marked"                     => :nested_reference("marked")
-  `bolts {{nm:4}} {{model:A}}` => :missing_value("bolts", "nm#2")
-  `plain {{nm:4}}`             => :unused_value("plain", "nm")
-}
-
-expect expanded("a\n@fragments") fails Invalid { line: 2, problem: :stray_keyword(:mistyped) }
-
 test "a fragment's file gives back its passage, however that begins and ends" (middle: Text) {
   body = each("", "\u{feff}") + middle + each("", "\r", "\n", "\r\n")
   expect body_of(file_of(body)) == body
 }
 
 expect reference("bolts", [`{{nm:4}}`, `{{nm:6}}`]) == `@fragment bolts {{nm:4}} {{nm:6}}`
-
-test "each use says where its passage is in the whole manual" {
-  files: Map<Text, Text> = Map.of_pairs([("steps", "One.\n\nTwo \{\{a}}.\n"), ("empty", "")])
-  manual = "\u{feff}@fragment empty \r\n```\n@fragment steps  \{\{a:1}}\n```\n@fragment empty"
-  uses = uses_in(manual, files)
-  whole = expand(manual, files)
-  expect uses.map(use => (use.name, use.line, whole[use.cut.start..use.cut.end]))
-    == [("empty", 1, ""), ("steps", 3, "One.\n\nTwo \{\{a:1}}."), ("empty", 7, "")]
-  expect edits.apply(whole, uses.map(use => use.cut)) == manual
-}

@@ -1,8 +1,9 @@
 // Writes what an editor reads. Line numbers are those of the original manuals.
 import diff
 import ./corpus { Corpus, Document, Passage }
+import ./expansion { Use }
 import ./extraction { Extraction }
-import ./fragments { Use }
+import ./fragments
 import ./layout { Library }
 import ./markup
 import ./near
