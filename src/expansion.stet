@@ -64,15 +64,19 @@ pub spec fn is_expansion(manual: [u8], files: Map<Text, Text>, whole: [u8]) -> B
   }
 }
 
-// Replaces each reference in a manual. `files` maps each fragment's name to its file's text.
-pub fn expand(manual: Str, files: Map<Text, Text>) -> Text {
-  claim if succeeds { is_expansion(manual, files, result) }
+// A whole manual, and the edits that made it by putting a passage in place of each reference.
+pub data Expanded { text: Text, passages: List<Edit> }
 
-  edits.apply(manual, passages_for(manual, files))
+// Replaces each reference in a manual. `files` maps each fragment's name to its file's text.
+pub fn expand(manual: Str, files: Map<Text, Text>) -> Expanded {
+  claim if succeeds { is_expansion(manual, files, result.text) }
+
+  passages = passages_for(manual, files)
+  Expanded { text: edits.apply(manual, passages), passages }
 }
 
 // Returns an edit for each reference, which puts its passage in its place.
-fn passages_for(manual: Str, files: Map<Text, Text>) -> List<Edit> {
+pub fn passages_for(manual: Str, files: Map<Text, Text>) -> List<Edit> {
   claim if succeeds {
     every passage in result { expands(manual, files, passage) }
   }
@@ -93,53 +97,6 @@ fn passages_for(manual: Str, files: Map<Text, Text>) -> List<Edit> {
   }
 
   passages
-}
-
-// A reference to the fragment `name`. Its `cut` puts the reference back in the whole manual, in
-// place of the passage that it stands for, which begins on `line`.
-pub data Use { name: Text, cut: Edit, line: Int }
-
-// Returns a manual's references, from the top down. The manual has to expand.
-pub fn uses_in(manual: Str, files: Map<Text, Text>) -> List<Use> {
-  claim every use in result { names(use.cut.text, use.name) }
-
-  // Putting them back gives the manual again, so none is missed.
-  claim if expand(manual, files) returns whole {
-    edits.turn(result.map(use => use.cut), whole, manual)
-  }
-
-  passages = passages_for(manual, files) catch _ { panic("the manual expands") }
-  cuts = edits.undoing(manual, passages)
-  var uses = List<Use>(), done = 0, line = 1
-  for at, cut in cuts {
-    invariant uses.map(use => use.cut) == cuts[..at]
-
-    line += manual[done..passages[at].start].count("\n")
-    name = cut.text[reference_prefix.size..cut.text.skip(reference_prefix.size, marks.name_bytes)]
-    uses.push(Use { name, cut, line })
-    line += passages[at].text.count("\n")
-    done = passages[at].end
-  }
-
-  uses
-}
-
-// Returns the line of a manual that a line of its expansion came from. The manual has to expand.
-pub fn source_line(manual: Str, files: Map<Text, Text>, expanded_line: Int) -> Int {
-  var lines_made = 0
-  for index, line in markup.lines(manual) {
-    content = manual[line.start..line.end]
-    lines_made += 1
-    if is_reference(content) {
-      call = parse_reference(content) else panic("the manual expands")
-      passage = fill(call, files) catch _ { panic("the manual expands") }
-      lines_made += passage.count("\n")
-    }
-
-    if lines_made >= expanded_line { return index + 1 }
-  }
-
-  panic("every line of the expansion comes from the manual")
 }
 
 fn fill(call: Reference, files: Map<Text, Text>) -> Text {

@@ -5,7 +5,7 @@ fn expanded(manual: Str) -> Text {
     ("open", `{{nm:4`),
     ("nested", "a\n@fragment plain\n"),
     ("marked", "\u{feff}@fragment plain\n"),
-  ]))
+  ])).text
 }
 
 test expanded {
@@ -44,13 +44,3 @@ test refusal {
 }
 
 expect expanded("a\n@fragments") fails Invalid { line: 2, problem: :stray_keyword(:mistyped) }
-
-test "each use says where its passage is in the whole manual" {
-  files: Map<Text, Text> = Map.of_pairs([("steps", "One.\n\nTwo \{\{a}}.\n"), ("empty", "")])
-  manual = "\u{feff}@fragment empty \r\n```\n@fragment steps  \{\{a:1}}\n```\n@fragment empty"
-  uses = uses_in(manual, files)
-  whole = expand(manual, files)
-  expect uses.map(use => (use.name, use.line, whole[use.cut.start..use.cut.end]))
-    == [("empty", 1, ""), ("steps", 3, "One.\n\nTwo \{\{a:1}}."), ("empty", 7, "")]
-  expect edits.apply(whole, uses.map(use => use.cut)) == manual
-}

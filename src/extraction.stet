@@ -4,6 +4,7 @@ import ./corpus { Corpus, Document }
 import ./expansion
 import ./fragments
 import ./layout { Library }
+import ./origins
 import ./rewrite { Fragment }
 import ./search
 import ./sections
@@ -114,15 +115,15 @@ pub fn expand(library: Library) -> List<Document> {
   }
 
   library.manuals.map(manual => {
-    text = expansion.expand(manual.text, library.files) catch e {
+    expanded = expansion.expand(manual.text, library.files) catch e {
       fail corpus.Invalid { manual: manual.name, line: e.line, message: e.problem.message() }
     }
 
-    whole = Document { name: manual.name, text }
+    whole = Document { name: manual.name, text: take expanded.text }
     corpus.check(whole) catch e {
       // If the manual leaves a listing open, a fragment's fence may close it and take the blame.
       corpus.check_nesting(manual)
-      fail corpus.Invalid { ..e, line: expansion.source_line(manual.text, library.files, e.line) }
+      fail corpus.Invalid { ..e, line: origins.source_line(manual.text, expanded.passages, e.line) }
     }
 
     whole

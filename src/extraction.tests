@@ -181,8 +181,8 @@ fn replaced_spans(rewritten: Str, files: Map<Text, Text>) -> List<(Size, Size)> 
   while rewritten.bytes[at..].find_bytes("@fragment") is some(distance) {
     start = at + distance
     at = start + rewritten[start..].lines()[0].size
-    before = expansion.expand(rewritten[..start], files)
-    spans.push((before.size, expansion.expand(rewritten[..at], files).size))
+    before = expansion.expand(rewritten[..start], files).text
+    spans.push((before.size, expansion.expand(rewritten[..at], files).text.size))
   }
 
   spans

@@ -1,12 +1,12 @@
 // Writes what an editor reads. Line numbers are those of the original manuals.
 import diff
 import ./corpus { Corpus, Document, Passage }
-import ./expansion { Use }
 import ./extraction { Extraction }
 import ./fragments
 import ./layout { Library }
 import ./markup
 import ./near
+import ./origins { Use }
 import ./updating { Update }
 
 const places_per_line = 4

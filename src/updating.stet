@@ -3,11 +3,11 @@ part updating_rules
 
 import ./corpus { Corpus, Document, Run }
 import ./edits { Edit }
-import ./expansion { Use }
 import ./extraction
 import ./fragments
 import ./layout { Library }
 import ./matching
+import ./origins { Use }
 import ./reuse { Template }
 import ./rewrite
 import ./sections
@@ -75,14 +75,14 @@ pub fn old_uses(before: Library, manuals: [Document]) -> List<List<Use>> {
     if namesakes.is_empty() {
       result[at].is_empty()
     } else {
-      any manual in namesakes { result[at] == expansion.uses_in(manual.text, before.files) }
+      any manual in namesakes { result[at] == origins.uses_in(manual.text, before.files) }
     }
   }
 
   texts = Map.of(before.manuals, manual => (manual.name, manual.text))
   manuals.map(whole => {
     text = texts.get(whole.name) else return []
-    expansion.uses_in(text, before.files)
+    origins.uses_in(text, before.files)
   })
 }
 
