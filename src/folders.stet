@@ -46,6 +46,8 @@ fn read_below(folder: io.Folder, subfolder: Str) -> Contents {
   contents
 }
 
+pub data WriteFailed { folder: Text, reason: Text }
+
 // Creates the folder whole or not at all. It fails if there's anything but an empty folder there.
 pub fn save_documents(path: Path, documents: [Document]) {
   // The names are those of the user's own files, so the limits for a stranger's archive are lifted.
@@ -62,5 +64,7 @@ pub fn save_documents(path: Path, documents: [Document]) {
     for document in documents {
       tree.add_file(document.name, fill: add => add(document.text))
     }
-  })
+  }) catch e {
+    fail WriteFailed { folder: path.text(), reason: "{e}" }
+  }
 }

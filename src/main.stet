@@ -18,17 +18,26 @@ type Command =
   | expand(library: cli.File, out: cli.File)  // turn what extract wrote back into whole manuals
   | update(library: cli.File, out: cli.File, UpdateOptions)  // share more, and keep what's shared
 
+const default_min_saving = 1
+const default_similarity = 75
+
 data Options {
-  min_saving: Bytes = 1,     // make a fragment only if it saves this much
-  similarity: Percent = 75,  // list blocks that share this much of their words
-  by_section: Bool,          // keep each fragment to one section
+  min_saving: Bytes = default_min_saving,    // make a fragment only if it saves this much
+  similarity: Percent = default_similarity,  // list blocks that share this much of their words
+  by_section: Bool,                          // keep each fragment to one section
 }
 
+// cli forces this copy of Options. It takes an option's help from the comment on its field, and
+// update's help has to say that only new fragments are meant.
 data UpdateOptions {
-  add: cli.File?,            // add the manuals in this folder
-  min_saving: Bytes = 1,     // make a new fragment only if it saves this much
-  similarity: Percent = 75,  // list blocks that share this much of their words
-  by_section: Bool,          // keep each new fragment to one section
+  add: cli.File?,                            // add the manuals in this folder
+  min_saving: Bytes = default_min_saving,    // make a new fragment only if it saves this much
+  similarity: Percent = default_similarity,  // list blocks that share this much of their words
+  by_section: Bool,                          // keep each new fragment to one section
+}
+
+fn UpdateOptions.common(self) -> Options {
+  Options { min_saving: @min_saving, similarity: @similarity, by_section: @by_section }
 }
 
 type Bytes = Int where it >= 1
@@ -45,8 +54,6 @@ UpdateOptions is cli.Cli {
 
 // A problem with the folders that the user named.
 type Unusable { message: Text }
-
-type WriteFailed { folder: Text, reason: Text }
 
 // The only change to the disk is a save of one whole folder.
 claim never uses files except [files.read, folders.save_documents]
@@ -83,10 +90,7 @@ fn extract(manuals: Path, out: Path, options: Options) {
   ]
   summary = reports.extract_summary(source, extracted, groups)
   files = extraction.checked_files(extracted.library, for_editor, contents.documents)
-  folders.save_documents(out, files) catch e {
-    fail WriteFailed { folder: out.text(), reason: "{e}" }
-  }
-
+  folders.save_documents(out, files)
   Console.print(summary)
 }
 
@@ -106,10 +110,7 @@ fn expand(library_folder: Path, out: Path) {
   (library, skipped) = folders.read_library(library_folder)
   require_manuals(library.manuals, skipped)
   manuals = extraction.expand(library)
-  folders.save_documents(out, manuals) catch e {
-    fail WriteFailed { folder: out.text(), reason: "{e}" }
-  }
-
+  folders.save_documents(out, manuals)
   Console.print("Expanded {manuals.size.with_noun("manual", "manuals")}.")
 }
 
@@ -158,10 +159,7 @@ fn update(library_folder: Path, out: Path, new_folder: Path?, options: Options) 
   for_editor = [reports.updated_fragments(source, updated), reports.near_matches(source, groups)]
   summary = reports.update_summary(source, updated, groups)
   files = extraction.checked_files(updated.library, for_editor, manuals)
-  folders.save_documents(out, files) catch e {
-    fail WriteFailed { folder: out.text(), reason: "{e}" }
-  }
-
+  folders.save_documents(out, files)
   Console.print(summary)
 }
 
@@ -202,20 +200,18 @@ fn require_manuals(manuals: [corpus.Document], skipped: [Text]) {
   }
 }
 
-fn warn(message: Str) { _ = report(0, message) }
+fn warn(message: Str) { Log.line(log_line(message)) }
 
-fn report(exit_code: u8, message: Str) -> u8 {
-  io.report(exit_code, "passages: {system.unquoted_line(message)}")
-}
+fn report(exit_code: u8, message: Str) -> u8 { io.report(exit_code, log_line(message)) }
+
+fn log_line(message: Str) -> LogLine { "passages: {system.unquoted_line(message)}" }
 
 fn run(command: Command) {
   match command {
     :extract(manuals, out, options) => extract(manuals.path(), out.path(), options)
     :expand(library, out) => expand(library.path(), out.path())
-    :update(library, out, UpdateOptions { add, min_saving, similarity, by_section }) => {
-      options = Options { min_saving, similarity, by_section }
-      update(library.path(), out.path(), add?.path(), options)
-    }
+    :update(library, out, options) =>
+      update(library.path(), out.path(), options.add?.path(), options.common())
   }
 }
 
@@ -239,7 +235,7 @@ pub fn main() -> u8 {
       corpus.Invalid(e) => report(1, "{e}")
       io.Error(e) => report(2, e.unquoted())
       Unusable(e) => report(2, e.message)
-      WriteFailed(e) => report(3, "couldn't save {e.folder}: {e.reason}")
+      folders.WriteFailed(e) => report(3, "couldn't save {e.folder}: {e.reason}")
     }
   }
 
