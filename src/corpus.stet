@@ -261,8 +261,7 @@ pub fn Corpus.readings(self, wording: Size) -> List<Text> {
   var seen = Set<List<Size>>()
   @wordings[wording].positions.filter(at => seen.add(@entries[at].values)).map(at => {
     text = @text_of(at, 1)
-    found = marks.find_all(text) catch _ { panic("the corpus has no unclosed values") }
-    marks.replace(text, found, (_, mark) => marks.text_of(text, mark))
+    marks.replace(text, marks.find_in_checked(text), (_, mark) => marks.text_of(text, mark))
   })
 }
 

@@ -112,6 +112,13 @@ pub fn find_all(text: Str) -> List<Mark> {
   found
 }
 
+// For a text that has been checked already, and so has no unclosed value.
+pub fn find_in_checked(text: Str) -> List<Mark> {
+  claim every mark in result { is_mark(text, mark) and is_label(mark.label) }
+
+  find_all(text) catch _ { panic("a text that's been checked has no unclosed values") }
+}
+
 fn mark_at(text: Str, start: Size) -> Mark? {
   claim if succeeds and result is some(mark) { mark.start == start and is_mark(text, mark) }
   claim if succeeds and result is some(mark) { is_label(mark.label) }

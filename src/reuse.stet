@@ -3,7 +3,7 @@
 // A *place* is the index of a mark in the fragment, and of the value that each copy has for it.
 import ./edits { Edit }
 import ./fragments { Labels }
-import ./marks { Mark }
+import ./marks
 import ./rewrite
 
 // `wording` is in the form of a block's. A reference gives the values at the places in `passed`.
@@ -45,13 +45,7 @@ pub fn Template.reference(self, passage: Str) -> Text {
 }
 
 fn values_in(passage: Str) -> List<Str> {
-  marks_in(passage).map(mark => passage[mark.start..mark.end])
-}
-
-fn marks_in(text: Str) -> List<Mark> {
-  claim every mark in result { marks.is_mark(text, mark) and marks.is_label(mark.label) }
-
-  marks.find_all(text) catch _ { panic("a fragment and its copies have no unclosed values") }
+  marks.find_in_checked(passage).map(mark => passage[mark.start..mark.end])
 }
 
 // Says whether a fragment's file is as it was, but for parameters in place of some of its marks.
@@ -73,7 +67,7 @@ pub fn widen(file: Str, copies: [Str]) -> Text? {
   rows = copies.map(passage => values_in(passage))
   var labels = Map<(Str, List<Str>), Text>(), numbering = Labels {}
   var changes = List<Edit>(), old_labels = Set<Text>()
-  for place, mark in marks_in(file) {
+  for place, mark in marks.find_in_checked(file) {
     invariant every change in changes { is_relabeling(file, change) }
     invariant every _, label in labels { marks.is_label(label) }
 

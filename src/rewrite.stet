@@ -85,7 +85,7 @@ pub fn make_fragment(source: Corpus, passage: Passage, name: fragments.Name) -> 
   }
 
   text = source.text_of(passage.starts[0], passage.length)
-  found = marks.find_all(text) catch _ { panic("the corpus has no unclosed values") }
+  found = marks.find_in_checked(text)
   binding = parameters.bind(source.columns(passage))
   var changes = List<Edit>(), labels = List<Text>(), numbering = fragments.Labels {}
   for place, mark in found {
