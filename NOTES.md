@@ -72,5 +72,3 @@ None.
 - If `--min-saving` or `--similarity` is repeated, the last one counts.
 - `update` looks for mistakes in LIBRARY first, then for a name that's taken, and then for mistakes
   in the markup of MANUALS. Names are compared exactly, with their folders.
-- `update` copies only manuals and fragments. Like `expand`, it gives no warning of other files that
-  are outside manuals/.
